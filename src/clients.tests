@@ -1,0 +1,40 @@
+// Helpers for the tests that run the real server on a simulated network, disk and clock.
+import json
+import server/scenarios { Reply, TestClient, as_user }
+import ./main
+
+// In most tests ann and cy install, bob and di inspect, and eve is no member.
+pub fn with_server(scene: fn()) {
+  pairs = ["ann", "bob", "cy", "di", "eve"].map(name => "{name}:{token_of(name)}")
+  scenarios.run(main.main, settings: ["TOKENS={pairs.join(",")}"], scene)
+}
+
+pub fn token_of(name: Str) -> Text { "token-for-tests-{name}" }
+
+pub fn client(name: Str) -> TestClient {
+  as_user(name).with_header("authorization", "Bearer {token_of(name)}")
+}
+
+// Describes a reply as its status, followed by its error's word if it has one.
+pub fn outcome(reply: Reply) -> Text {
+  if reply.status() < 400 {
+    "{reply.status()}"
+  } else {
+    "{reply.status()} {reply.text_at("error")}"
+  }
+}
+
+// Whether the reply is an object that has all the fields of `expected`, with the same values.
+pub fn has_fields(reply: Reply, expected: Str) -> Bool {
+  (actual, wanted) = (json.parse(reply.body), json.parse(expected))
+  wanted.root().entries().list().all(field => actual.at(field.name).equals(field.value))
+}
+
+pub const usual_plan = `{"name":"Block A","installers":["ann","cy"],"inspectors":["bob","di"]}`
+
+// The usual plan, with one field's JSON replaced.
+pub fn plan_with(field: Str, value: Str) -> Text {
+  var plan = json.parse(usual_plan).tree()
+  _ = plan.put(field, json.parse(value).tree())
+  plan.json()
+}
