@@ -1,21 +1,52 @@
 // Reads request bodies. A missing field outranks an invalid one, wherever each of them is, so every
 // reader looks for all of its required fields before it reads any.
 import json { Node }
-import ./lift { Name }
+import ./lift { Name, Serial }
+import ./plan { DraftTest, Key, max_components, max_tests }
 import ./refusals { Refusal }
 import ./team { Names }
 
-pub data NewLift { name: Name, installers: Names, inspectors: Names }
+pub data Component { key: Key, serial: Serial }
+
+pub data NewLift {
+  name: Name,
+  installers: Names,
+  inspectors: Names,
+  components: List<Component>,
+  tests: List<DraftTest>,
+}
 
 pub fn new_lift(body: [u8]) -> NewLift {
   doc = parse(body)
-  require_fields(doc.root(), ["name", "installers", "inspectors"])
+  require_fields(doc.root(), ["name", "installers", "inspectors", "components", "tests"])
+  require_fields_of_items(doc.at("components"), ["key", "serial"])
+  require_fields_of_items(doc.at("tests"), ["key"])
   NewLift {
     name: valid(Name.of(text(doc.at("name")))),
-    installers: valid(Names.of(items(doc.at("installers")).map(text))),
-    inspectors: valid(Names.of(items(doc.at("inspectors")).map(text))),
+    installers: names(doc.at("installers")),
+    inspectors: names(doc.at("inspectors")),
+    components: items(doc.at("components"), 1, max_components).map(component),
+    tests: items(doc.at("tests"), 1, max_tests).map(draft_test),
   }
 }
+
+fn names(node: Node) -> Names { valid(Names.of(valid(node.as_list()).map(text))) }
+
+fn component(node: Node) -> Component {
+  Component { key: key(node.at("key")), serial: serial(node.at("serial")) }
+}
+
+fn draft_test(node: Node) -> DraftTest {
+  DraftTest {
+    key: key(node.at("key")),
+    uses: keys(node.get("uses")),
+    after: keys(node.get("after")),
+  }
+}
+
+fn keys(node: Node?) -> List<Key> { items(node else return [], 0, 100).map(key) }
+fn key(node: Node) -> Key { valid(Key.of(text(node))) }
+fn serial(node: Node) -> Serial { valid(Serial.of(text(node))) }
 
 // Repeated names and deep nesting are still JSON, and may be in a field that has to be ignored.
 const options = json.Options { from_request: true, allow_duplicates: true, keep_deeper_raw: true }
@@ -31,10 +62,22 @@ fn parse(body: [u8]) -> json.Doc {
   doc
 }
 
-fn require_fields(object: Node, names: [Str]) {
-  if names.any(name => object.get(name) is none) { fail Refusal.missing_field.error() }
+fn require_fields(object: Node, fields: [Str]) {
+  if fields.any(field => object.get(field) is none) { fail Refusal.missing_field.error() }
+}
+
+// A value that isn't a list, or an item that isn't an object, is invalid and lacks no field.
+fn require_fields_of_items(list: Node, fields: [Str]) {
+  for item in list.as_list() else return {
+    if item.as_object() is not none { require_fields(item, fields) }
+  }
 }
 
 fn valid<T>(take value: T?) -> T { value else fail Refusal.invalid_field.error() }
 fn text(node: Node) -> Text { valid(node.as_text()) }
-fn items(node: Node) -> json.Items { valid(node.as_list()) }
+
+fn items(node: Node, least: Size, most: Size) -> json.Items {
+  found = valid(node.as_list())
+  if not (least <= found.count() <= most) { fail Refusal.invalid_field.error() }
+  found
+}

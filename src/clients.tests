@@ -30,7 +30,15 @@ pub fn has_fields(reply: Reply, expected: Str) -> Bool {
   wanted.root().entries().list().all(field => actual.at(field.name).equals(field.value))
 }
 
-pub const usual_plan = `{"name":"Block A","installers":["ann","cy"],"inspectors":["bob","di"]}`
+// The plan of SPEC.md's first example.
+pub const usual_plan = """
+  \{"name":"Block A","installers":["ann","cy"],"inspectors":["bob","di"],
+  "components":[\{"key":"brake","serial":"B1"},\{"key":"door","serial":"D1"}],
+  "tests":[
+    \{"key":"hold","uses":["brake"],"after":[]},
+    \{"key":"stop","uses":[],"after":["hold"]},
+    \{"key":"force","uses":["door"],"after":[]}]}
+  """
 
 // The usual plan, with one field's JSON replaced.
 pub fn plan_with(field: Str, value: Str) -> Text {

@@ -1,4 +1,5 @@
 // POST /lifts.
+import json
 import server/scenarios { kill, start }
 import ./clients { client, has_fields, outcome, plan_with, usual_plan, with_server }
 
@@ -64,5 +65,84 @@ test "a team has its owner as an installer, known names, and nobody twice" {
     for names in [`["ann"]`, `["bob","bob"]`, `["Bob"]`] {
       expect create(plan_with("inspectors", names)) == "422 bad_team"
     }
+  })
+}
+
+test "a new lift is open, with its lists in the order given and its defaults filled in" {
+  with_server(() => {
+    tests = `[{"key":"door","uses":["door","brake"]},{"key":"b"},{"key":"a","after":["b","door"]}]`
+    expect has_fields(client("ann").post("/lifts", plan_with("tests", tests)), """
+      \{"status":"open","revision":0,"blocking":["door","b","a"],
+      "states":\{"door":"pending","b":"pending","a":"pending"},
+      "records":\{"door":null,"b":null,"a":null},
+      "tests":[
+        \{"key":"door","uses":["door","brake"],"after":[]},
+        \{"key":"b","uses":[],"after":[]},
+        \{"key":"a","uses":[],"after":["b","door"]}]}
+      """)
+  })
+}
+
+test "a field that's missing at any depth outranks an invalid one" {
+  with_server(() => {
+    expect create(plan_with("components", `[7,{"key":"BAD"}]`)) == "400 missing_field"
+    expect create(plan_with("tests", `[{"uses":null}]`).replace(`"Block A"`, "7"))
+      == "400 missing_field"
+    expect create(plan_with("tests", "[{`{"key":"a"},`.repeat(200)}\{}]")) == "400 missing_field"
+  })
+}
+
+test "components and tests have a form and a size" {
+  with_server(() => {
+    long_serial = json.object().put("key", "brake").put("serial", "é".repeat(101)).finish()
+    too_many = "[{`{"key":"a","serial":"1"},`.repeat(100)}{`{"key":"b","serial":"1"}`}]"
+    for components in [
+      "[]",
+      `{}`,
+      "[7]",
+      `[{"key":"brake","serial":""}]`,
+      "[{long_serial}]",
+      too_many,
+    ] {
+      expect create(plan_with("components", components)) == "400 invalid_field"
+    }
+
+    for test in [
+      "null",
+      `{"key":null}`,
+      `{"key":""}`,
+      `{"key":"Hold"}`,
+      `{"key":"a_b"}`,
+      `{"key":"` + "k".repeat(41) + `"}`,
+      `{"key":"a","uses":null}`,
+      `{"key":"a","after":["A"]}`,
+      `{"key":"a","uses":[` + `"door",`.repeat(100) + `"brake"]}`,
+      `{"key":"a"},`.repeat(200) + `{"key":"b"}`,
+    ] {
+      expect create(plan_with("tests", "[{test}]")) == "400 invalid_field"
+    }
+  })
+}
+
+test "a plan repeats no key, uses every component, and only refers back" {
+  with_server(() => {
+    first = `{"key":"a","uses":["brake","door"]}`
+    for rest in [
+      `{"key":"a"}`,
+      `{"key":"b","uses":["door","door"]}`,
+      `{"key":"b","uses":["a"]}`,
+      `{"key":"b","after":["a","a"]}`,
+      `{"key":"b","after":["b"]}`,
+      `{"key":"b","after":["door"]}`,
+      `{"key":"b","after":["c"]},{"key":"c"}`,
+    ] {
+      expect create(plan_with("tests", "[{first},{rest}]")) == "422 bad_plan"
+    }
+
+    unused_door = plan_with("tests", `[{"key":"a","uses":["brake"]}]`)
+    expect create(unused_door) == "422 bad_plan"
+    expect outcome(client("eve").post("/lifts", unused_door)) == "422 bad_team"
+    expect create(usual_plan.replace(`"door"`, `"brake"`)) == "422 bad_plan"
+    expect create(usual_plan.replace("D1", "B1").replace("hold", "0-".repeat(20))) == "201"
   })
 }

@@ -13,6 +13,7 @@ pub table Refusal    | status: u16 {
   missing_field      | 400
   invalid_field      | 400
   bad_team           | 422
+  bad_plan           | 422
 }
 
 pub fn Refusal.error(self) -> error.Error {

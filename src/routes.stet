@@ -4,6 +4,7 @@ import server/http { Body, Request, Response, SignedIn }
 import server/verbs { Verbs }
 import ./bodies
 import ./lift { Lift }
+import ./plan { Plan }
 import ./refusals { Refusal }
 import ./state { database }
 import ./team { Team }
@@ -20,7 +21,10 @@ fn create(caller: SignedIn<Text>, request: Request, body: Body) -> Response {
   team = Team.of(caller.id, new.installers, new.inspectors, callers.names)
     else fail Refusal.bad_team.error()
 
-  lift = Lift(new.name, team)
+  plan = Plan.of(new.components.map(component => component.key), new.tests)
+    else fail Refusal.bad_plan.error()
+
+  lift = Lift(new.name, team, plan, new.components.map(component => component.serial))
   database.write(request, caller, (state, _) => {
     http.json(201, views.lift(state.add_lift(lift), lift))
   })

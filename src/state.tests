@@ -1,9 +1,12 @@
 // Each test breaks a rule in `State.rules` on purpose, so that it's noticed if the rule is
 // weakened.
+import ./plan { DraftTest, Plan }
 import ./team { Team }
 
 fn new_lift() -> Lift {
-  Lift("Block A", Team.of("ann", ["ann"], ["bob"], ["ann", "bob"]) else panic("a valid team"))
+  team = Team.of("ann", ["ann"], ["bob"], ["ann", "bob"]) else panic("a valid team")
+  plan = Plan.of(["brake"], [DraftTest { key: "hold", uses: ["brake"] }]) else panic("a valid plan")
+  Lift("Block A", team, plan, ["B1"])
 }
 
 fn is_allowed(before: State, change: fn(edit State)) -> Bool {

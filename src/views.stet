@@ -3,11 +3,37 @@ import json
 import ./lift { Lift }
 
 pub fn lift(id: Int, shown: Lift) -> Text {
-  json.object()
-    .put("id", id)
-    .put("name", shown.name)
+  var components = List<Text>()
+  for at, key in shown.plan.components {
+    components.push(json.object().put("key", key).put("serial", shown.serials[at]).finish())
+  }
+
+  var tests = List<Text>(), states = json.object(), records = json.object()
+  for at, test in shown.plan.tests {
+    draft = shown.plan.draft_of(at)
+    tests.push(
+      json.object().put("key", draft.key).put("uses", draft.uses).put("after", draft.after).finish()
+    )
+    states = states.put(test.key, shown.states[at].name)
+    records = records.int(test.key, shown.records[at])
+  }
+
+  summary(id, shown)
     .put("owner", shown.team.owner)
     .put("installers", shown.team.installers)
     .put("inspectors", shown.team.inspectors)
+    .raw_list("components", components)
+    .raw_list("tests", tests)
+    .object("states", states)
+    .object("records", records)
+    .put("blocking", shown.blocking())
     .finish()
+}
+
+fn summary(id: Int, shown: Lift) -> json.Writer {
+  json.object()
+    .put("id", id)
+    .put("name", shown.name)
+    .put("status", shown.status.name)
+    .put("revision", shown.revision)
 }

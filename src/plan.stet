@@ -1,0 +1,125 @@
+// A lift's components and tests, and how they refer to each other (R3, R4).
+import server/store
+
+pub const max_components = 100
+pub const max_tests = 200
+
+pub type Key = Text where 1 <= it.size <= 40 and it.bytes.all(b => b is 'a'..='z' | '0'..='9' | '-')
+
+// A test as its author wrote it, with keys that may name nothing.
+pub data DraftTest { key: Key, uses: List<Key> = [], after: List<Key> = [] }
+
+// `uses` holds positions among the plan's components, and `after` among its tests. A position takes
+// one byte in the store, where a key can take forty.
+pub data Test { key: Key, uses: List<Size>, after: List<Size> }
+
+pub type Plan { pub readonly components: List<Key>, pub readonly tests: List<Test> }
+  where components.size <= max_components and tests.size <= max_tests
+  claim are_distinct(@components)
+  // allow(slow-guard): the `where` above limits the number of tests.
+  claim are_distinct(@tests.map(test => test.key))
+  claim every test in @tests {
+    every used in test.uses { used < @components.size }
+  }
+  claim every at, test in @tests {
+    every earlier in test.after { earlier < at }
+  }
+  claim every used in 0..@components.size {
+    any test in @tests { test.uses.has(used) }
+  }
+
+pub Plan is store.Row
+
+spec fn are_distinct(keys: [Key]) -> Bool {
+  every j in 0..keys.size {
+    every i in 0..j { keys[i] != keys[j] }
+  }
+}
+
+// Whether `found` gives the position in `known` of each of `keys`.
+spec fn locates(found: [Size], keys: [Key], known: [Key]) -> Bool {
+  found.size == keys.size
+    and every i in 0..found.size { found[i] < known.size and known[found[i]] == keys[i] }
+}
+
+// Returns none if the plan breaks R3 or R4.
+pub fn Plan.of(take components: List<Key>, drafts: [DraftTest]) -> Plan? {
+  require components.size <= max_components and drafts.size <= max_tests
+
+  // The plan is the one that was written: no key is dropped, added or mistaken for another.
+  claim if result is some(plan) {
+    plan.components == old components
+      and plan.tests.size == drafts.size
+      and every at, test in plan.tests {
+        test.key == drafts[at].key
+          and locates(test.uses, drafts[at].uses, plan.components)
+          and locates(test.after, drafts[at].after, drafts.map(draft => draft.key))
+      }
+  }
+
+  keys = drafts.map(draft => draft.key)
+  if has_repeat(components) or has_repeat(keys) { return none }
+
+  var tests = List<Test>()
+  for at, draft in drafts {
+    invariant tests.size == at
+    invariant every i, test in tests {
+      test.key == keys[i]
+        and locates(test.uses, drafts[i].uses, components)
+        and locates(test.after, drafts[i].after, keys)
+        and every earlier in test.after { earlier < i }
+    }
+
+    used = try positions(draft.uses, components)
+    after = try positions(draft.after, keys[..at])
+    tests.push(Test { key: draft.key, uses: used, after })
+  }
+
+  for used in 0..components.size {
+    if not tests.any(test => test.uses.has(used)) { return none }
+  }
+
+  Plan { components, tests }
+}
+
+fn has_repeat(keys: [Key]) -> Bool {
+  claim result == not are_distinct(keys)
+
+  for at, key in keys {
+    invariant are_distinct(keys[..at])
+
+    if keys[..at].has(key) { return true }
+  }
+
+  false
+}
+
+// Returns where each key is in `known`, or none if one is repeated or isn't there.
+fn positions(keys: [Key], known: [Key]) -> List<Size>? {
+  claim if result is some(found) { locates(found, keys, known) }
+
+  if has_repeat(keys) { return none }
+  var found = List<Size>()
+  for key in keys { found.push(try known.find(key)) }
+  found
+}
+
+// Returns a test as its author wrote it.
+pub fn Plan.draft_of(self, at: Size) -> DraftTest {
+  test = @tests[at]
+  DraftTest {
+    key: test.key,
+    uses: test.uses.map(used => @components[used]),
+    after: test.after.map(earlier => @tests[earlier].key),
+  }
+}
+
+// The keys of the tests at the chosen positions, in plan order.
+pub fn Plan.keys_where(self, is_chosen: fn(Size) -> Bool) -> List<Key> {
+  var keys = List<Key>()
+  for at, test in @tests {
+    if is_chosen(at) { keys.push(test.key) }
+  }
+
+  keys
+}
