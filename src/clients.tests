@@ -46,3 +46,8 @@ pub fn plan_with(field: Str, value: Str) -> Text {
   _ = plan.put(field, json.parse(value).tree())
   plan.json()
 }
+
+// Has ann create a lift with the usual plan.
+pub fn add_lift() {
+  expect client("ann").post("/lifts", usual_plan).status() == 201
+}

@@ -15,8 +15,8 @@ pub data Test { key: Key, uses: List<Size>, after: List<Size> }
 
 pub type Plan { pub readonly components: List<Key>, pub readonly tests: List<Test> }
   where components.size <= max_components and tests.size <= max_tests
+  // allow(slow-guard): the `where` above limits the number of components.
   claim are_distinct(@components)
-  // allow(slow-guard): the `where` above limits the number of tests.
   claim are_distinct(@tests.map(test => test.key))
   claim every test in @tests {
     every used in test.uses { used < @components.size }

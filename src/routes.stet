@@ -4,6 +4,7 @@ import server/http { Body, Request, Response, SignedIn }
 import server/verbs { Verbs }
 import ./bodies
 import ./lift { Lift }
+import ./paging
 import ./plan { Plan }
 import ./refusals { Refusal }
 import ./state { database }
@@ -13,7 +14,17 @@ import ./views
 // Everyone who is named in TOKENS.
 pub data Callers { names: List<Text> }
 
-pub fn add(edit router: http.Router<Text>) { router.write("POST /lifts", create) }
+pub fn add(edit router: http.Router<Text>) {
+  router.write("POST /lifts", create)
+  router.read("GET /lifts", list)
+  router.read("GET /lifts/:id", show)
+}
+
+// Only plain decimal, with no sign or leading zeros, names a lift.
+fn lift_id(written: Str) -> Int {
+  if written.to_int() is some(id) and "{id}" == written { return id }
+  fail Refusal.not_found.error()
+}
 
 fn create(caller: SignedIn<Text>, request: Request, body: Body) -> Response {
   new = bodies.new_lift(body.bytes)
@@ -28,4 +39,17 @@ fn create(caller: SignedIn<Text>, request: Request, body: Body) -> Response {
   database.write(request, caller, (state, _) => {
     http.json(201, views.lift(state.add_lift(lift), lift))
   })
+}
+
+fn list(caller: SignedIn<Text>, request: Request, wanted: paging.Wanted) -> Response {
+  http.json(200, database.read(request, state => {
+    ids = state.ids_for(caller.id, wanted.start(), paging.items_to_read)
+    paging.page("lifts", ids, id => views.summary(id, state.lift_for(caller.id, id)))
+  }))
+}
+
+fn show(caller: SignedIn<Text>, request: Request, id: Str) -> Response {
+  number = lift_id(id)
+  lift = database.read(request, state => state.lift_for(caller.id, number))
+  http.json(200, views.lift(number, lift))
 }

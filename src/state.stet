@@ -2,16 +2,42 @@
 import server/saved_state { Tx }
 import server/store
 import ./lift { Lift }
+import ./refusals { Refusal }
 
 // The tables are on disk, since SPEC.md's limits allow far more than fits in memory.
 pub type State {
-  pub lifts: store.Table<Int, Lift, store.OnDisk> = store.Table(),  // by id
+  pub lifts: store.Table<Int, Lift, store.OnDisk, LiftIndexes> = store.Table(),  // by id
   pub last_id: Int = 0,
 }
 
 pub State is store.Tables
 
 pub const database = saved_state.Database<State>.new()
+
+pub data LiftIndexes { member: store.Index<Text> }
+
+LiftIndexes is store.Indexes<Int, Lift> {
+  fn add_keys(edit self, _id: Int, lift: Lift) {
+    for name in lift.team.installers { @member.add(name) }
+    for name in lift.team.inspectors { @member.add(name) }
+  }
+}
+
+// Every route that names a lift finds it here. To anyone but a member, it doesn't exist (R2).
+pub fn State.lift_for(self, caller: Str, id: Int) -> Lift {
+  claim if succeeds {
+    result.team.installers.has(caller) or result.team.inspectors.has(caller)
+  }
+
+  found = @lifts.get(id) else fail Refusal.not_found.error()
+  if not found.team.has(caller) { fail Refusal.not_found.error() }
+  found
+}
+
+// The ids of the caller's first `limit` lifts after `after`, in ascending order.
+pub fn State.ids_for(self, caller: Str, after: Int, limit: Size) -> List<Int> {
+  @lifts.all_with_key(it => it.member, caller).after(after).limit(limit).keys()
+}
 
 // Returns the new lift's id.
 pub fn State.add_lift(edit self, take lift: Lift) -> Int {

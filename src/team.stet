@@ -29,3 +29,5 @@ pub fn Team.of(
 
   Team { owner, installers, inspectors }
 }
+
+pub fn Team.has(self, name: Str) -> Bool { @installers.has(name) or @inspectors.has(name) }

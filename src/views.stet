@@ -18,7 +18,7 @@ pub fn lift(id: Int, shown: Lift) -> Text {
     records = records.int(test.key, shown.records[at])
   }
 
-  summary(id, shown)
+  summary_fields(id, shown)
     .put("owner", shown.team.owner)
     .put("installers", shown.team.installers)
     .put("inspectors", shown.team.inspectors)
@@ -30,7 +30,9 @@ pub fn lift(id: Int, shown: Lift) -> Text {
     .finish()
 }
 
-fn summary(id: Int, shown: Lift) -> json.Writer {
+pub fn summary(id: Int, shown: Lift) -> Text { summary_fields(id, shown).finish() }
+
+fn summary_fields(id: Int, shown: Lift) -> json.Writer {
   json.object()
     .put("id", id)
     .put("name", shown.name)

@@ -1,0 +1,69 @@
+// GET /lifts and GET /lifts/:id.
+import json
+import server/scenarios
+import ./clients { add_lift, client, has_fields, outcome, plan_with, usual_plan, with_server }
+
+with scenarios
+
+test "every member sees a lift, and to anyone else it doesn't exist" {
+  with_server(() => {
+    created = client("ann").post("/lifts", usual_plan)
+    listed = `{"lifts":[{"id":1,"name":"Block A","status":"open","revision":0}],"next":null}`
+    for member in ["ann", "bob", "cy", "di"] {
+      expect json.equals(client(member).get("/lifts/1").body, created.body)
+      expect json.equals(client(member).get("/lifts").body, listed)
+    }
+
+    expect outcome(client("eve").get("/lifts/1")) == "404 not_found"
+    expect client("eve").get("/lifts/1").body == client("eve").get("/lifts/2").body
+    expect json.equals(client("eve").get("/lifts").body, `{"lifts":[],"next":null}`)
+  })
+}
+
+test "only plain decimal names a lift" {
+  with_server(() => {
+    add_lift()
+    for id in ["0", "2", "01", "+1", "-1", "1.0", "1/", "x", "%ff", "1%2F", "9".repeat(30)] {
+      expect outcome(client("ann").get("/lifts/{id}")) == "404 not_found"
+    }
+
+    expect outcome(client("ann").put("/lifts/x", "")) == "405 method_not_allowed"
+  })
+}
+
+test "a GET's body and unknown query parameters are ignored" {
+  with_server(() => {
+    add_lift()
+    expect outcome(client("ann").call("GET", "/lifts/1?after=x", "not JSON")) == "200"
+    for query in ["", "x=1&x=2&y", "x=%zz", "%ff=%ff"] {
+      expect client("ann").get("/lifts?{query}").int_at("lifts.size") == 1
+    }
+  })
+}
+
+test "`after` is 1 to 10 digits" {
+  with_server(() => {
+    add_lift()
+    expect client("ann").get("/lifts?after=0000000000").int_at("lifts.size") == 1
+    expect client("ann").get("/lifts?after=9999999999").int_at("lifts.size") == 0
+    for after in ["", "x", "-1", "+1", "1.0", "00000000001", "%zz", "1&after=2"] {
+      expect outcome(client("ann").get("/lifts?after={after}")) == "400 invalid_field"
+    }
+  })
+}
+
+test "a page has 100 of the caller's lifts, and `next` only if more follow" {
+  set_time_limit(120s)
+  with_server(() => {
+    expect client("ann").post("/lifts", plan_with("inspectors", `["eve"]`)).status() == 201
+    for _ in 0..101 { add_lift() }
+
+    first = client("bob").get("/lifts")
+    expect first.int_at("lifts.size") == 100 and first.int_at("next") == 101
+    expect first.int_at("lifts.0.id") == 2 and first.int_at("lifts.99.id") == 101
+
+    full = client("bob").get("/lifts?after=2")
+    expect full.int_at("lifts.size") == 100 and has_fields(full, `{"next":null}`)
+    expect client("bob").get("/lifts?after=101").int_at("lifts.0.id") == 102
+  })
+}
