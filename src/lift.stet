@@ -1,13 +1,12 @@
 // A lift, as it stands after the entries of its history.
 import server/store
-import ./plan { Key, Plan }
+import ./plan { Key, Plan, TestState }
 import ./team { Team }
 
 pub type Name = Text where 1 <= it.char_count() <= 200
 pub type Serial = Text where 1 <= it.char_count() <= 100
 
 pub type Status = open | handed_over
-pub type TestState = pending | passed | failed | witnessed | void
 
 pub type Lift {
   pub readonly name: Name,
@@ -38,4 +37,6 @@ pub fn Lift.new(
 }
 
 // The tests that stand in the way of a handover, in plan order.
-pub fn Lift.blocking(self) -> List<Key> { @plan.keys_where(at => @states[at] != :witnessed) }
+pub fn Lift.blocking(self) -> List<Key> {
+  @plan.keys_where(@states.map(state => state != :witnessed))
+}

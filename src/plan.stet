@@ -6,6 +6,8 @@ pub const max_tests = 200
 
 pub type Key = Text where 1 <= it.size <= 40 and it.bytes.all(b => b is 'a'..='z' | '0'..='9' | '-')
 
+pub type TestState = pending | passed | failed | witnessed | void
+
 // A test as its author wrote it, with keys that may name nothing.
 pub data DraftTest { key: Key, uses: List<Key> = [], after: List<Key> = [] }
 
@@ -30,7 +32,7 @@ pub type Plan { pub readonly components: List<Key>, pub readonly tests: List<Tes
 
 pub Plan is store.Row
 
-spec fn are_distinct(keys: [Key]) -> Bool {
+pub spec fn are_distinct(keys: [Key]) -> Bool {
   every j in 0..keys.size {
     every i in 0..j { keys[i] != keys[j] }
   }
@@ -115,11 +117,41 @@ pub fn Plan.draft_of(self, at: Size) -> DraftTest {
 }
 
 // The keys of the tests at the chosen positions, in plan order.
-pub fn Plan.keys_where(self, is_chosen: fn(Size) -> Bool) -> List<Key> {
+pub fn Plan.keys_where(self, is_chosen: [Bool]) -> List<Key> {
+  require is_chosen.size == @tests.size
+  claim every at, test in @tests { result.has(test.key) == is_chosen[at] }
+  claim @is_in_order(result) and are_distinct(result)
+
   var keys = List<Key>()
   for at, test in @tests {
-    if is_chosen(at) { keys.push(test.key) }
+    invariant every key in keys {
+      any i in 0..at { @tests[i].key == key and is_chosen[i] }
+    }
+
+    invariant every i in 0..at {
+      if is_chosen[i] { keys.has(@tests[i].key) }
+    }
+
+    invariant @is_in_order(keys) and are_distinct(keys)
+
+    if is_chosen[at] { keys.push(test.key) }
   }
 
   keys
+}
+
+// Whether these are keys of tests, in plan order.
+pub spec fn Plan.is_in_order(self, keys: [Key]) -> Bool {
+  (every key in keys {
+    any test in @tests { test.key == key }
+  })
+    and every j in 0..keys.size {
+      every i in 0..j { @comes_before(keys[i], keys[j]) }
+    }
+}
+
+spec fn Plan.comes_before(self, first: Key, second: Key) -> Bool {
+  any j in 0..@tests.size {
+    @tests[j].key == second and any i in 0..j { @tests[i].key == first }
+  }
 }

@@ -1,0 +1,77 @@
+// Which tests a replacement or a rejection voids (R9, R10, R12).
+part proofs/voiding
+
+import ./plan { Key, Plan, TestState, are_distinct }
+
+// A component was replaced, or a test was rejected.
+pub type Cause = replaced(Key) | rejected(Key)
+
+// Positions of tests, each of which has the next as a prerequisite.
+pub spec data Chain { tests: List<Int> }
+
+// Whether the test uses the replaced component, or has the rejected test as a prerequisite.
+pub spec fn is_touched(plan: Plan, at: Int, cause: Cause) -> Bool {
+  0 <= at < plan.tests.size and match cause {
+    :replaced(key) => any used in plan.tests[at].uses { plan.components[used] == key }
+    :rejected(key) => any earlier in plan.tests[at].after { plan.tests[earlier].key == key }
+  }
+}
+
+pub spec fn is_prerequisite(plan: Plan, earlier: Int, at: Int) -> Bool {
+  0 <= at < plan.tests.size and any each in plan.tests[at].after { each == earlier }
+}
+
+pub spec fn leads(plan: Plan, chain: Chain, at: Int, cause: Cause) -> Bool {
+  chain.tests.size > 0
+    and chain.tests[0] == at
+    and (every i in 1..chain.tests.size {
+      is_prerequisite(plan, chain.tests[i], chain.tests[i - 1])
+    })
+    and is_touched(plan, chain.tests[chain.tests.size - 1], cause)
+}
+
+// Whether zero or more prerequisite steps lead from this test to one that the cause touches.
+pub spec fn depends(plan: Plan, at: Int, cause: Cause) -> Bool {
+  any chain: Chain { leads(plan, chain, at, cause) }
+}
+
+// The keys of the tests that depend on the cause, in plan order (P1).
+pub fn dependents(plan: Plan, cause: Cause) -> List<Key> {
+  claim every at, test in plan.tests { result.has(test.key) == depends(plan, at, cause) }
+  claim plan.is_in_order(result) and are_distinct(result)
+
+  // A prerequisite comes earlier in the plan, so one pass finds every chain.
+  var is_dependent = List<Bool>()
+  for at, test in plan.tests {
+    invariant is_dependent.size == at
+    invariant every i in 0..at { is_dependent[i] == depends(plan, i, cause) }
+
+    touched = match cause {
+      :replaced(key) => test.uses.any(used => plan.components[used] == key)
+      :rejected(key) => test.after.any(earlier => plan.tests[earlier].key == key)
+    }
+
+    proof depends_by_one_step(plan, at, cause)
+    is_dependent.push(touched or test.after.any(earlier => is_dependent[earlier]))
+  }
+
+  plan.keys_where(is_dependent)
+}
+
+// Whether `after` is `before` with the cause's dependents voided, and nothing else changed.
+pub spec fn is_voided(plan: Plan, before: [TestState], after: [TestState], cause: Cause) -> Bool {
+  after.size == before.size and every at, state in before {
+    after[at] == if depends(plan, at, cause) and state != :pending { :void } else { state }
+  }
+}
+
+// The tests' states once the cause has voided its dependents (P2).
+pub fn void(plan: Plan, states: [TestState], cause: Cause) -> List<TestState> {
+  require states.size == plan.tests.size
+  claim is_voided(plan, states, result, cause)
+
+  keys = dependents(plan, cause)
+  List.filled_by(states.size, at => {
+    if states[at] != :pending and keys.has(plan.tests[at].key) { :void } else { states[at] }
+  })
+}

@@ -1,0 +1,36 @@
+import ./plan { DraftTest }
+
+// Two chains lead from d to the brake. The last test shares its key with a component.
+fn diamond() -> Plan {
+  drafts = [
+    DraftTest { key: "a", uses: ["brake"] },
+    DraftTest { key: "b", uses: ["door", "brake"] },
+    DraftTest { key: "c", after: ["a"] },
+    DraftTest { key: "d", after: ["c", "b"] },
+    DraftTest { key: "e", after: ["a"] },
+    DraftTest { key: "brake", uses: ["door"] },
+  ]
+
+  Plan.of(["brake", "door"], drafts) else panic("a valid plan")
+}
+
+test "dependents are found through chains, once each and in plan order" {
+  expect dependents(diamond(), :replaced("brake")) == ["a", "b", "c", "d", "e"]
+  expect dependents(diamond(), :replaced("door")) == ["b", "d", "brake"]
+  expect dependents(diamond(), :rejected("a")) == ["c", "d", "e"]
+  expect dependents(diamond(), :rejected("brake")) == []
+}
+
+test "a chain runs through a pending or void test, which stays as it is" {
+  middle = each(TestState.pending, :void)
+  expect void(
+    diamond(),
+    [:witnessed, :failed, middle, :passed, :pending, :witnessed],
+    :rejected("a"),
+  ) == [:witnessed, :failed, middle, :void, :pending, :witnessed]
+  expect void(
+    diamond(),
+    [:witnessed, :failed, middle, :passed, :pending, :witnessed],
+    :replaced("brake"),
+  ) == [:void, :void, middle, :void, :pending, :witnessed]
+}
