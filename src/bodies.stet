@@ -1,6 +1,7 @@
 // Reads request bodies. A missing field outranks an invalid one, wherever each of them is, so every
 // reader looks for all of its required fields before it reads any.
 import json { Node }
+import ./entries { Action, Note, Record, Result, Target }
 import ./lift { Name, Serial }
 import ./plan { DraftTest, Key, max_components, max_tests }
 import ./refusals { Refusal }
@@ -47,6 +48,24 @@ fn draft_test(node: Node) -> DraftTest {
 fn keys(node: Node?) -> List<Key> { items(node else return [], 0, 100).map(key) }
 fn key(node: Node) -> Key { valid(Key.of(text(node))) }
 fn serial(node: Node) -> Serial { valid(Serial.of(text(node))) }
+
+pub data NewEntry { action: Action, note: Note }
+
+pub fn new_entry(target: Target, body: [u8]) -> NewEntry {
+  doc = parse(body)
+  action: Action = match target {
+    :record(test) => :record(record(test, doc.root()))
+  }
+
+  note = if doc.root().get("note") is some(node) { text(node) } else { "" }
+  NewEntry { action, note: valid(Note.of(note)) }
+}
+
+fn record(test: Key, object: Node) -> Record {
+  require_fields(object, ["result"])
+  word = text(object.at("result"))
+  Record { test, result: valid(Result.all.first_where(result => result.word == word)) }
+}
 
 // Repeated names and deep nesting are still JSON, and may be in a field that has to be ignored.
 const options = json.Options { from_request: true, allow_duplicates: true, keep_deeper_raw: true }

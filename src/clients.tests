@@ -51,3 +51,10 @@ pub fn plan_with(field: Str, value: Str) -> Text {
 pub fn add_lift() {
   expect client("ann").post("/lifts", usual_plan).status() == 201
 }
+
+// The helpers below act on lift 1.
+pub fn shown_lift() -> Reply { client("ann").get("/lifts/1") }
+
+pub fn record(test: Str, result: Str = "pass", by: Str = "ann") -> Reply {
+  client(by).post("/lifts/1/tests/{test}/records", json.object().put("result", result).finish())
+}

@@ -1,7 +1,11 @@
 // A lift, as it stands after the entries of its history.
 import server/store
+import ./entries { Action, Record, Target }
 import ./plan { Key, Plan, TestState }
+import ./refusals { Refusal }
 import ./team { Team }
+
+const max_entries = 5_000
 
 pub type Name = Text where 1 <= it.char_count() <= 200
 pub type Serial = Text where 1 <= it.char_count() <= 100
@@ -39,4 +43,68 @@ pub fn Lift.new(
 // The tests that stand in the way of a handover, in plan order.
 pub fn Lift.blocking(self) -> List<Key> {
   @plan.keys_where(@states.map(state => state != :witnessed))
+}
+
+// `done` has the tests that the action voided.
+pub type Outcome = done(List<Key>) | refused(Refusal)
+
+// Takes an action, if the caller may and the rules allow it. Nothing else changes a lift.
+pub fn Lift.step(edit self, caller: Str, action: Action) -> Outcome {
+  if @refusal(caller, action) is some(refusal) { return :refused(refusal) }
+
+  before = copy @states
+  @revision += 1
+  match action {
+    :record(record) => {
+      at = @position_of(record.test)
+      @states[at] = if record.result == :passed { :passed } else { :failed }
+      @records[at] = @revision
+    }
+  }
+
+  :done(
+    @plan.keys_where(
+      List.filled_by(@states.size, at => @states[at] == :void and before[at] != :void)
+    )
+  )
+}
+
+// Why the action would be refused, in the order of SPEC.md's table of failures.
+fn Lift.refusal(self, caller: Str, action: Action) -> Refusal? {
+  if @access_refusal(caller, action.target()) is some(refusal) { return refusal }
+
+  by_rule = match action {
+    :record(record) => @record_refusal(record)
+  }
+
+  by_rule else if @revision >= max_entries { :limit } else { none }
+}
+
+// The refusals that come before a request's body is judged.
+pub fn Lift.access_refusal(self, caller: Str, target: Target) -> Refusal? {
+  (exists, has_role) = match target {
+    :record(test) => (@plan.find_test(test) is not none, @team.installers.has(caller))
+  }
+
+  if not exists or not @team.has(caller) {
+    :not_found
+  } else if not has_role {
+    :forbidden
+  } else {
+    none
+  }
+}
+
+// R7
+fn Lift.record_refusal(self, record: Record) -> Refusal? {
+  at = @position_of(record.test)
+  if @has_passed(at) { return :already_passed }
+  if not @plan.tests[at].after.all(earlier => @has_passed(earlier)) { return :prerequisite }
+  none
+}
+
+fn Lift.has_passed(self, at: Size) -> Bool { @states[at] is :passed | :witnessed }
+
+fn Lift.position_of(self, test: Key) -> Size {
+  @plan.find_test(test) else panic("access_refusal has refused an unknown test")
 }

@@ -8,7 +8,7 @@ import server/config
 import server/http
 import server/saved_state
 import server/saved_state_disk
-import ./refusals
+import ./failures
 import ./routes
 import ./state { database }
 
@@ -35,10 +35,10 @@ fn main() {
         port,
         http_config,
         request => auth.by_token(request.bearer(), tokens),
-        refusals.respond,
+        failures.respond,
         routes.add,
         store: database.upkeep(),
-        order: refusals.SpecOrder {},
+        order: failures.SpecOrder {},
       )
     })
   }

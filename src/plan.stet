@@ -155,3 +155,5 @@ spec fn Plan.comes_before(self, first: Key, second: Key) -> Bool {
     @tests[j].key == second and any i in 0..j { @tests[i].key == first }
   }
 }
+
+pub fn Plan.find_test(self, key: Key) -> Size? { @tests.find_where(test => test.key == key) }

@@ -3,9 +3,10 @@ import settings
 import server/http { Body, Request, Response, SignedIn }
 import server/verbs { Verbs }
 import ./bodies
+import ./entries { Target }
 import ./lift { Lift }
 import ./paging
-import ./plan { Plan }
+import ./plan { Key, Plan }
 import ./refusals { Refusal }
 import ./state { database }
 import ./team { Team }
@@ -18,6 +19,7 @@ pub fn add(edit router: http.Router<Text>) {
   router.write("POST /lifts", create)
   router.read("GET /lifts", list)
   router.read("GET /lifts/:id", show)
+  router.write("POST /lifts/:id/tests/:key/records", record)
 }
 
 // Only plain decimal, with no sign or leading zeros, names a lift.
@@ -52,4 +54,30 @@ fn show(caller: SignedIn<Text>, request: Request, id: Str) -> Response {
   number = lift_id(id)
   lift = database.read(request, state => state.lift_for(caller.id, number))
   http.json(200, views.lift(number, lift))
+}
+
+fn record(caller: SignedIn<Text>, request: Request, id: Str, key: Key, body: Body) -> Response {
+  append(caller, request, lift_id(id), :record(key), body)
+}
+
+fn append(
+  caller: SignedIn<Text>,
+  request: Request,
+  id: Int,
+  target: Target,
+  body: Body,
+) -> Response {
+  // 404 and 403 outrank a bad body, which is read outside the change so that no writer waits for
+  // it. The change checks the caller again.
+  denial =
+    database.read(request, state => state.lift_for(caller.id, id).access_refusal(caller.id, target))
+  if denial is some(refusal) { fail refusal.error() }
+
+  new = bodies.new_entry(target, body.bytes)
+  database.write(request, caller, (state, tx) => {
+    match state.append(id, tx.user_id, tx.now, new.note, new.action) {
+      :added(seq, entry) => http.json(201, views.entry(seq, entry))
+      :refused(refusal) => fail refusal.error()
+    }
+  })
 }

@@ -1,12 +1,14 @@
 // The stored data, and the rules that every change to it has to follow.
 import server/saved_state { Tx }
 import server/store
+import ./entries { Action, Entry, Note }
 import ./lift { Lift }
 import ./refusals { Refusal }
 
 // The tables are on disk, since SPEC.md's limits allow far more than fits in memory.
 pub type State {
   pub lifts: store.Table<Int, Lift, store.OnDisk, LiftIndexes> = store.Table(),  // by id
+  pub history: store.Table<(Int, Int), Entry, store.OnDisk> = store.Table(),     // by lift and seq
   pub last_id: Int = 0,
 }
 
@@ -46,15 +48,49 @@ pub fn State.add_lift(edit self, take lift: Lift) -> Int {
   @last_id
 }
 
+pub type Appended = added(Int, Entry) | refused(Refusal)
+
+// Takes an action, and saves the changed lift together with its new entry.
+pub fn State.append(
+  edit self,
+  id: Int,
+  by: Str,
+  at: Moment,
+  note: Note,
+  action: Action,
+) -> Appended {
+  var lift = @lift_for(by, id)
+  match lift.step(by, action) {
+    :refused(refusal) => :refused(refusal)
+    :done(voided) => {
+      (seq, entry) = (lift.revision, Entry { by, at, note, action, voided })
+      @lifts.put(id, lift)
+      @history.insert((id, seq), entry)
+      :added(seq, entry)
+    }
+  }
+}
+
 pub State is saved_state.Stored {
   // This runs after every change, whichever route made it. If a rule is broken, nothing is saved.
   fn rules(before: State, after: State, edit tx: Tx) {
-    State { lifts, last_id } = after
+    State { lifts, history, last_id } = after
 
     has_new_ids = lifts.all_changes(before.lifts, (id, old_lift, _) => {
       old_lift is not none or before.last_id < id <= last_id
     })
 
     tx.guard_rule("an id is never reused", has_new_ids and before.last_id <= last_id)
+    tx.guard_rule(
+      "an entry is never changed or removed",
+      history.all_old_rows(before.history, _ => false),
+    )
+
+    is_recorded = lifts.all_changes(before.lifts, (id, old_lift, new_lift) => {
+      (some(was), some(lift)) = (old_lift, new_lift) else return true
+      lift.revision == was.revision + 1 and history.has((id, lift.revision))
+    })
+
+    tx.guard_rule("each change to a lift has the next entry of its history", is_recorded)
   }
 }

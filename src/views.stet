@@ -1,5 +1,7 @@
 // The JSON that callers are sent.
 import json
+import time
+import ./entries { Entry }
 import ./lift { Lift }
 
 pub fn lift(id: Int, shown: Lift) -> Text {
@@ -38,4 +40,20 @@ fn summary_fields(id: Int, shown: Lift) -> json.Writer {
     .put("name", shown.name)
     .put("status", shown.status.name)
     .put("revision", shown.revision)
+}
+
+pub fn entry(seq: Int, shown: Entry) -> Text {
+  common = json.object()
+    .put("seq", seq)
+    .put("by", shown.by)
+    .put("at", time.Timestamp.of(shown.at).format_fixed(0))
+    .put("note", shown.note)
+    .put("voided", shown.voided)
+
+  whole = match shown.action {
+    :record(record) =>
+      common.put("kind", "record").put("test", record.test).put("result", record.result.word)
+  }
+
+  whole.finish()
 }
