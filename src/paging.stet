@@ -13,9 +13,12 @@ pub data Wanted is http.Query { after: Digits = "0" }
 
 pub fn Wanted.start(self) -> Int { @after.to_int() else panic("ten digits fit in an Int") }
 
-// `numbers` has the ids or seqs of up to `items_to_read` items, and `show` gives an item's JSON.
-pub fn page<E>(field: Str, numbers: [Int], show: fn(Int) -> Text fails E) -> Text fails E {
-  listed = numbers.first_items(page_size)
-  next = if numbers.size > page_size { listed.last() } else { none }
-  json.object().raw_list(field, listed.map(show)).int("next", next).finish()
+// `number` is an id or a seq.
+pub data Item { number: Int, json: Text }
+
+// Makes a page of up to `items_to_read` items.
+pub fn page(field: Str, items: [Item]) -> Text {
+  listed = items.first_items(page_size)
+  next = if items.size > page_size { listed.last()?.number } else { none }
+  json.object().raw_list(field, listed.map(item => item.json)).int("next", next).finish()
 }

@@ -1,7 +1,9 @@
-// GET /lifts and GET /lifts/:id.
+// Reading a lift, a list of lifts and a history.
 import json
 import server/scenarios
-import ./clients { add_lift, client, has_fields, outcome, plan_with, usual_plan, with_server }
+import ./clients {
+  add_lift, client, has_fields, outcome, plan_with, record, usual_plan, with_server,
+}
 
 with scenarios
 
@@ -65,5 +67,38 @@ test "a page has 100 of the caller's lifts, and `next` only if more follow" {
     full = client("bob").get("/lifts?after=2")
     expect full.int_at("lifts.size") == 100 and has_fields(full, `{"next":null}`)
     expect client("bob").get("/lifts?after=101").int_at("lifts.0.id") == 102
+  })
+}
+
+test "a history has its own lift's entries, and only members see it" {
+  with_server(() => {
+    for _ in 0..2 { add_lift() }
+    expect json.equals(client("bob").get("/lifts/1/history").body, `{"entries":[],"next":null}`)
+
+    entry = record("hold")
+    expect outcome(client("ann").post("/lifts/2/tests/force/records", `{"result":"pass"}`)) == "201"
+    history = client("bob").get("/lifts/1/history")
+    expect history.int_at("entries.size") == 1
+      and json.equals(history.json_at("entries.0"), entry.body)
+    expect client("bob").get("/lifts/2/history").text_at("entries.0.test") == "force"
+
+    expect outcome(client("eve").get("/lifts/1/history?after=x")) == "404 not_found"
+    expect outcome(client("bob").get("/lifts/1/history?after=x")) == "400 invalid_field"
+  })
+}
+
+test "a page has 100 entries, and `next` only if more follow" {
+  set_time_limit(120s)
+  with_server(() => {
+    add_lift()
+    for _ in 0..101 { _ = record("hold", "fail") }
+
+    first = client("bob").get("/lifts/1/history")
+    expect first.int_at("entries.size") == 100 and first.int_at("next") == 100
+
+    full = client("bob").get("/lifts/1/history?after=1")
+    expect full.int_at("entries.0.seq") == 2 and full.int_at("entries.99.seq") == 101
+    expect has_fields(full, `{"next":null}`)
+    expect client("bob").get("/lifts/1/history?after=9999999999").int_at("entries.size") == 0
   })
 }

@@ -1,6 +1,6 @@
 // The routes. Each handler makes its checks in the order of SPEC.md's table of failures.
 import settings
-import server/http { Body, Request, Response, SignedIn }
+import server/http { Body, Later, Request, Response, SignedIn }
 import server/verbs { Verbs }
 import ./bodies
 import ./entries { Target }
@@ -19,6 +19,7 @@ pub fn add(edit router: http.Router<Text>) {
   router.write("POST /lifts", create)
   router.read("GET /lifts", list)
   router.read("GET /lifts/:id", show)
+  router.read("GET /lifts/:id/history", history)
   router.write("POST /lifts/:id/tests/:key/records", record)
 }
 
@@ -45,8 +46,10 @@ fn create(caller: SignedIn<Text>, request: Request, body: Body) -> Response {
 
 fn list(caller: SignedIn<Text>, request: Request, wanted: paging.Wanted) -> Response {
   http.json(200, database.read(request, state => {
-    ids = state.ids_for(caller.id, wanted.start(), paging.items_to_read)
-    paging.page("lifts", ids, id => views.summary(id, state.lift_for(caller.id, id)))
+    rows = state.lifts.all_with_key(it => it.member, caller.id).after(wanted.start())
+    paging.page("lifts", rows.limit(paging.items_to_read).map(row => {
+      paging.Item { number: row.key(), json: views.summary(row.key(), row.value()) }
+    }))
   }))
 }
 
@@ -54,6 +57,23 @@ fn show(caller: SignedIn<Text>, request: Request, id: Str) -> Response {
   number = lift_id(id)
   lift = database.read(request, state => state.lift_for(caller.id, number))
   http.json(200, views.lift(number, lift))
+}
+
+fn history(
+  caller: SignedIn<Text>,
+  request: Request,
+  id: Str,
+  wanted: Later<paging.Wanted>,
+) -> Response {
+  number = lift_id(id)
+  http.json(200, database.read(request, state => {
+    _ = state.lift_for(caller.id, number)  // 404 outranks a bad `after`.
+    rows = state.history.all().under(number).after((number, wanted.read().start()))
+    paging.page("entries", rows.limit(paging.items_to_read).map(row => {
+      (_, seq) = row.key()
+      paging.Item { number: seq, json: views.entry(seq, row.value()) }
+    }))
+  }))
 }
 
 fn record(caller: SignedIn<Text>, request: Request, id: Str, key: Key, body: Body) -> Response {

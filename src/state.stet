@@ -36,11 +36,6 @@ pub fn State.lift_for(self, caller: Str, id: Int) -> Lift {
   found
 }
 
-// The ids of the caller's first `limit` lifts after `after`, in ascending order.
-pub fn State.ids_for(self, caller: Str, after: Int, limit: Size) -> List<Int> {
-  @lifts.all_with_key(it => it.member, caller).after(after).limit(limit).keys()
-}
-
 // Returns the new lift's id.
 pub fn State.add_lift(edit self, take lift: Lift) -> Int {
   @last_id += 1
