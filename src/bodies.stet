@@ -1,8 +1,8 @@
 // Reads request bodies. A missing field outranks an invalid one, wherever each of them is, so every
 // reader looks for all of its required fields before it reads any.
 import json { Node }
-import ./entries { Action, Note, Record, Result, Target }
-import ./lift { Name, Serial }
+import ./entries { Action, Note, Record, Replacement, Result, Serial, Target }
+import ./lift { Name }
 import ./plan { DraftTest, Key, max_components, max_tests }
 import ./refusals { Refusal }
 import ./team { Names }
@@ -55,6 +55,7 @@ pub fn new_entry(target: Target, body: [u8]) -> NewEntry {
   doc = parse(body)
   action: Action = match target {
     :record(test) => :record(record(test, doc.root()))
+    :replacement(component_key) => :replacement(replacement(component_key, doc.root()))
   }
 
   note = if doc.root().get("note") is some(node) { text(node) } else { "" }
@@ -65,6 +66,15 @@ fn record(test: Key, object: Node) -> Record {
   require_fields(object, ["result"])
   word = text(object.at("result"))
   Record { test, result: valid(Result.all.first_where(result => result.word == word)) }
+}
+
+fn replacement(component_key: Key, object: Node) -> Replacement {
+  require_fields(object, ["old_serial", "new_serial"])
+  Replacement {
+    component: component_key,
+    old_serial: serial(object.at("old_serial")),
+    new_serial: serial(object.at("new_serial")),
+  }
 }
 
 // Repeated names and deep nesting are still JSON, and may be in a field that has to be ignored.

@@ -1,14 +1,14 @@
 // A lift, as it stands after the entries of its history.
 import server/store
-import ./entries { Action, Record, Target }
+import ./entries { Action, Record, Replacement, Serial, Target }
 import ./plan { Key, Plan, TestState }
 import ./refusals { Refusal }
 import ./team { Team }
+import ./voiding
 
 const max_entries = 5_000
 
 pub type Name = Text where 1 <= it.char_count() <= 200
-pub type Serial = Text where 1 <= it.char_count() <= 100
 
 pub type Status = open | handed_over
 
@@ -56,9 +56,13 @@ pub fn Lift.step(edit self, caller: Str, action: Action) -> Outcome {
   @revision += 1
   match action {
     :record(record) => {
-      at = @position_of(record.test)
+      at = @plan.test_at(record.test)
       @states[at] = if record.result == :passed { :passed } else { :failed }
       @records[at] = @revision
+    }
+    :replacement(replacement) => {
+      @serials[@plan.component_at(replacement.component)] = replacement.new_serial
+      @states = voiding.void(@plan, @states, :replaced(replacement.component))
     }
   }
 
@@ -75,6 +79,7 @@ fn Lift.refusal(self, caller: Str, action: Action) -> Refusal? {
 
   by_rule = match action {
     :record(record) => @record_refusal(record)
+    :replacement(replacement) => @replacement_refusal(replacement)
   }
 
   by_rule else if @revision >= max_entries { :limit } else { none }
@@ -83,7 +88,8 @@ fn Lift.refusal(self, caller: Str, action: Action) -> Refusal? {
 // The refusals that come before a request's body is judged.
 pub fn Lift.access_refusal(self, caller: Str, target: Target) -> Refusal? {
   (exists, has_role) = match target {
-    :record(test) => (@plan.find_test(test) is not none, @team.installers.has(caller))
+    :record(test) => (@plan.has_test(test), @team.installers.has(caller))
+    :replacement(component) => (@plan.components.has(component), @team.installers.has(caller))
   }
 
   if not exists or not @team.has(caller) {
@@ -97,14 +103,18 @@ pub fn Lift.access_refusal(self, caller: Str, target: Target) -> Refusal? {
 
 // R7
 fn Lift.record_refusal(self, record: Record) -> Refusal? {
-  at = @position_of(record.test)
+  at = @plan.test_at(record.test)
   if @has_passed(at) { return :already_passed }
   if not @plan.tests[at].after.all(earlier => @has_passed(earlier)) { return :prerequisite }
   none
 }
 
-fn Lift.has_passed(self, at: Size) -> Bool { @states[at] is :passed | :witnessed }
-
-fn Lift.position_of(self, test: Key) -> Size {
-  @plan.find_test(test) else panic("access_refusal has refused an unknown test")
+// R11
+fn Lift.replacement_refusal(self, replacement: Replacement) -> Refusal? {
+  current = @serials[@plan.component_at(replacement.component)]
+  if replacement.old_serial != current { return :stale }
+  if replacement.new_serial == current { return :same_serial }
+  none
 }
+
+fn Lift.has_passed(self, at: Size) -> Bool { @states[at] is :passed | :witnessed }

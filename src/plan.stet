@@ -156,4 +156,16 @@ spec fn Plan.comes_before(self, first: Key, second: Key) -> Bool {
   }
 }
 
-pub fn Plan.find_test(self, key: Key) -> Size? { @tests.find_where(test => test.key == key) }
+pub fn Plan.has_test(self, key: Key) -> Bool { @tests.any(test => test.key == key) }
+
+pub fn Plan.test_at(self, key: Key) -> Size {
+  claim result < @tests.size and @tests[result].key == key
+
+  @tests.find_where(test => test.key == key) else panic("the plan has this test")
+}
+
+pub fn Plan.component_at(self, key: Key) -> Size {
+  claim result < @components.size and @components[result] == key
+
+  @components.find(key) else panic("the plan has this component")
+}

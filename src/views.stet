@@ -53,6 +53,11 @@ pub fn entry(seq: Int, shown: Entry) -> Text {
   whole = match shown.action {
     :record(record) =>
       common.put("kind", "record").put("test", record.test).put("result", record.result.word)
+    :replacement(replacement) => common
+      .put("kind", "replacement")
+      .put("component", replacement.component)
+      .put("old_serial", replacement.old_serial)
+      .put("new_serial", replacement.new_serial)
   }
 
   whole.finish()
