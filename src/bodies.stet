@@ -1,7 +1,9 @@
 // Reads request bodies. A missing field outranks an invalid one, wherever each of them is, so every
 // reader looks for all of its required fields before it reads any.
 import json { Node }
-import ./entries { Action, Note, Record, Replacement, Result, Serial, Target }
+import ./entries {
+  Action, Note, Number, Record, Replacement, Result, Serial, Target, Verdict, Witness,
+}
 import ./lift { Name }
 import ./plan { DraftTest, Key, max_components, max_tests }
 import ./refusals { Refusal }
@@ -47,6 +49,7 @@ fn draft_test(node: Node) -> DraftTest {
 
 fn keys(node: Node?) -> List<Key> { items(node else return [], 0, 100).map(key) }
 fn key(node: Node) -> Key { valid(Key.of(text(node))) }
+fn number(node: Node) -> Number { valid(Number.of(valid(node.as_int()))) }
 fn serial(node: Node) -> Serial { valid(Serial.of(text(node))) }
 
 pub data NewEntry { action: Action, note: Note }
@@ -55,6 +58,7 @@ pub fn new_entry(target: Target, body: [u8]) -> NewEntry {
   doc = parse(body)
   action: Action = match target {
     :record(test) => :record(record(test, doc.root()))
+    :witness(test) => :witness(witness(test, doc.root()))
     :replacement(component_key) => :replacement(replacement(component_key, doc.root()))
   }
 
@@ -66,6 +70,12 @@ fn record(test: Key, object: Node) -> Record {
   require_fields(object, ["result"])
   word = text(object.at("result"))
   Record { test, result: valid(Result.all.first_where(result => result.word == word)) }
+}
+
+fn witness(test: Key, object: Node) -> Witness {
+  require_fields(object, ["record", "verdict"])
+  verdict = valid(Verdict.from_name(text(object.at("verdict"))))
+  Witness { test, record: number(object.at("record")), verdict }
 }
 
 fn replacement(component_key: Key, object: Node) -> Replacement {

@@ -59,6 +59,11 @@ pub fn record(test: Str, result: Str = "pass", by: Str = "ann") -> Reply {
   client(by).post("/lifts/1/tests/{test}/records", json.object().put("result", result).finish())
 }
 
+pub fn witness(test: Str, seq: Int, verdict: Str = "accept", by: Str = "bob") -> Reply {
+  body = json.object().put("record", seq).put("verdict", verdict).finish()
+  client(by).post("/lifts/1/tests/{test}/witness", body)
+}
+
 pub fn refit(component: Str, old_serial: Str, new_serial: Str, by: Str = "ann") -> Reply {
   body = json.object().put("old_serial", old_serial).put("new_serial", new_serial).finish()
   client(by).post("/lifts/1/components/{component}/replacements", body)

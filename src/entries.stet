@@ -9,17 +9,24 @@ pub table Result | word: Str {
   failed         | "fail"
 }
 
+pub type Verdict = accept | reject
+
+// A seq or a revision, as a caller names it.
+pub type Number = Int where 0 <= it <= 1_000_000_000
+
 pub data Record { test: Key, result: Result }
+pub data Witness { test: Key, record: Number, verdict: Verdict }
 pub data Replacement { component: Key, old_serial: Serial, new_serial: Serial }
 
-pub type Action = record(Record) | replacement(Replacement)
+pub type Action = record(Record) | witness(Witness) | replacement(Replacement)
 
 // As much of an action as its path gives, which is enough to say who may take it.
-pub type Target = record(Key) | replacement(Key)
+pub type Target = record(Key) | witness(Key) | replacement(Key)
 
 pub fn Action.target(self) -> Target {
   match self {
     :record(record) => :record(record.test)
+    :witness(witness) => :witness(witness.test)
     :replacement(replacement) => :replacement(replacement.component)
   }
 }

@@ -1,6 +1,6 @@
 // A lift, as it stands after the entries of its history.
 import server/store
-import ./entries { Action, Record, Replacement, Serial, Target }
+import ./entries { Action, Record, Replacement, Serial, Target, Witness }
 import ./plan { Key, Plan, TestState }
 import ./refusals { Refusal }
 import ./team { Team }
@@ -60,6 +60,16 @@ pub fn Lift.step(edit self, caller: Str, action: Action) -> Outcome {
       @states[at] = if record.result == :passed { :passed } else { :failed }
       @records[at] = @revision
     }
+    :witness(witness) => {
+      at = @plan.test_at(witness.test)
+      match witness.verdict {
+        :accept => @states[at] = :witnessed
+        :reject => {
+          @states = voiding.void(@plan, @states, :rejected(witness.test))
+          @states[at] = :failed
+        }
+      }
+    }
     :replacement(replacement) => {
       @serials[@plan.component_at(replacement.component)] = replacement.new_serial
       @states = voiding.void(@plan, @states, :replaced(replacement.component))
@@ -79,6 +89,7 @@ fn Lift.refusal(self, caller: Str, action: Action) -> Refusal? {
 
   by_rule = match action {
     :record(record) => @record_refusal(record)
+    :witness(witness) => @witness_refusal(witness)
     :replacement(replacement) => @replacement_refusal(replacement)
   }
 
@@ -89,6 +100,7 @@ fn Lift.refusal(self, caller: Str, action: Action) -> Refusal? {
 pub fn Lift.access_refusal(self, caller: Str, target: Target) -> Refusal? {
   (exists, has_role) = match target {
     :record(test) => (@plan.has_test(test), @team.installers.has(caller))
+    :witness(test) => (@plan.has_test(test), @team.inspectors.has(caller))
     :replacement(component) => (@plan.components.has(component), @team.installers.has(caller))
   }
 
@@ -106,6 +118,17 @@ fn Lift.record_refusal(self, record: Record) -> Refusal? {
   at = @plan.test_at(record.test)
   if @has_passed(at) { return :already_passed }
   if not @plan.tests[at].after.all(earlier => @has_passed(earlier)) { return :prerequisite }
+  none
+}
+
+// R8
+fn Lift.witness_refusal(self, witness: Witness) -> Refusal? {
+  at = @plan.test_at(witness.test)
+  if @states[at] != :passed { return :not_witnessable }
+  if @records[at] != witness.record { return :stale }
+
+  is_ready = @plan.tests[at].after.all(earlier => @states[earlier] == :witnessed)
+  if witness.verdict == :accept and not is_ready { return :prerequisite }
   none
 }
 

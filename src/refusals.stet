@@ -15,6 +15,7 @@ pub table Refusal    | status: u16 {
   bad_plan           | 422
   already_passed     | 409
   prerequisite       | 409
+  not_witnessable    | 409
   stale              | 409
   same_serial        | 409
   limit              | 409

@@ -21,6 +21,7 @@ pub fn add(edit router: http.Router<Text>) {
   router.read("GET /lifts/:id", show)
   router.read("GET /lifts/:id/history", history)
   router.write("POST /lifts/:id/tests/:key/records", record)
+  router.write("POST /lifts/:id/tests/:key/witness", witness)
   router.write("POST /lifts/:id/components/:key/replacements", replace_component)
 }
 
@@ -79,6 +80,10 @@ fn history(
 
 fn record(caller: SignedIn<Text>, request: Request, id: Str, key: Key, body: Body) -> Response {
   append(caller, request, lift_id(id), :record(key), body)
+}
+
+fn witness(caller: SignedIn<Text>, request: Request, id: Str, key: Key, body: Body) -> Response {
+  append(caller, request, lift_id(id), :witness(key), body)
 }
 
 fn replace_component(

@@ -53,6 +53,11 @@ pub fn entry(seq: Int, shown: Entry) -> Text {
   whole = match shown.action {
     :record(record) =>
       common.put("kind", "record").put("test", record.test).put("result", record.result.word)
+    :witness(witness) => common
+      .put("kind", "witness")
+      .put("test", witness.test)
+      .put("record", witness.record)
+      .put("verdict", witness.verdict.name)
     :replacement(replacement) => common
       .put("kind", "replacement")
       .put("component", replacement.component)
