@@ -2,7 +2,7 @@
 // reader looks for all of its required fields before it reads any.
 import json { Node }
 import ./entries {
-  Action, Note, Number, Record, Replacement, Result, Serial, Target, Verdict, Witness,
+  Action, Handover, Note, Number, Record, Replacement, Result, Serial, Target, Verdict, Witness,
 }
 import ./lift { Name }
 import ./plan { DraftTest, Key, max_components, max_tests }
@@ -60,6 +60,7 @@ pub fn new_entry(target: Target, body: [u8]) -> NewEntry {
     :record(test) => :record(record(test, doc.root()))
     :witness(test) => :witness(witness(test, doc.root()))
     :replacement(component_key) => :replacement(replacement(component_key, doc.root()))
+    :handover => :handover(handover(doc.root()))
   }
 
   note = if doc.root().get("note") is some(node) { text(node) } else { "" }
@@ -85,6 +86,11 @@ fn replacement(component_key: Key, object: Node) -> Replacement {
     old_serial: serial(object.at("old_serial")),
     new_serial: serial(object.at("new_serial")),
   }
+}
+
+fn handover(object: Node) -> Handover {
+  require_fields(object, ["revision"])
+  Handover { revision: number(object.at("revision")) }
 }
 
 // Repeated names and deep nesting are still JSON, and may be in a field that has to be ignored.

@@ -68,3 +68,14 @@ pub fn refit(component: Str, old_serial: Str, new_serial: Str, by: Str = "ann") 
   body = json.object().put("old_serial", old_serial).put("new_serial", new_serial).finish()
   client(by).post("/lifts/1/components/{component}/replacements", body)
 }
+
+pub fn hand_over(revision: Int, by: Str = "bob") -> Reply {
+  client(by).post("/lifts/1/handover", json.object().put("revision", revision).finish())
+}
+
+// Records a pass of each test and accepts it, which makes two entries for each.
+pub fn pass_and_accept(tests: [Str]) {
+  for test in tests {
+    expect witness(test, record(test).int_at("seq")).status() == 201
+  }
+}

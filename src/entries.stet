@@ -17,17 +17,19 @@ pub type Number = Int where 0 <= it <= 1_000_000_000
 pub data Record { test: Key, result: Result }
 pub data Witness { test: Key, record: Number, verdict: Verdict }
 pub data Replacement { component: Key, old_serial: Serial, new_serial: Serial }
+pub data Handover { revision: Number }
 
-pub type Action = record(Record) | witness(Witness) | replacement(Replacement)
+pub type Action = record(Record) | witness(Witness) | replacement(Replacement) | handover(Handover)
 
 // As much of an action as its path gives, which is enough to say who may take it.
-pub type Target = record(Key) | witness(Key) | replacement(Key)
+pub type Target = record(Key) | witness(Key) | replacement(Key) | handover
 
 pub fn Action.target(self) -> Target {
   match self {
     :record(record) => :record(record.test)
     :witness(witness) => :witness(witness.test)
     :replacement(replacement) => :replacement(replacement.component)
+    :handover(_) => :handover
   }
 }
 

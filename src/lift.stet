@@ -1,6 +1,6 @@
 // A lift, as it stands after the entries of its history.
 import server/store
-import ./entries { Action, Record, Replacement, Serial, Target, Witness }
+import ./entries { Action, Handover, Record, Replacement, Serial, Target, Witness }
 import ./plan { Key, Plan, TestState }
 import ./refusals { Refusal }
 import ./team { Team }
@@ -74,6 +74,7 @@ pub fn Lift.step(edit self, caller: Str, action: Action) -> Outcome {
       @serials[@plan.component_at(replacement.component)] = replacement.new_serial
       @states = voiding.void(@plan, @states, :replaced(replacement.component))
     }
+    :handover(_) => @status = :handed_over
   }
 
   :done(
@@ -86,11 +87,13 @@ pub fn Lift.step(edit self, caller: Str, action: Action) -> Outcome {
 // Why the action would be refused, in the order of SPEC.md's table of failures.
 fn Lift.refusal(self, caller: Str, action: Action) -> Refusal? {
   if @access_refusal(caller, action.target()) is some(refusal) { return refusal }
+  if @status == :handed_over { return :handed_over }
 
   by_rule = match action {
     :record(record) => @record_refusal(record)
     :witness(witness) => @witness_refusal(witness)
     :replacement(replacement) => @replacement_refusal(replacement)
+    :handover(handover) => @handover_refusal(handover)
   }
 
   by_rule else if @revision >= max_entries { :limit } else { none }
@@ -102,6 +105,7 @@ pub fn Lift.access_refusal(self, caller: Str, target: Target) -> Refusal? {
     :record(test) => (@plan.has_test(test), @team.installers.has(caller))
     :witness(test) => (@plan.has_test(test), @team.inspectors.has(caller))
     :replacement(component) => (@plan.components.has(component), @team.installers.has(caller))
+    :handover => (true, @team.inspectors.has(caller))
   }
 
   if not exists or not @team.has(caller) {
@@ -137,6 +141,13 @@ fn Lift.replacement_refusal(self, replacement: Replacement) -> Refusal? {
   current = @serials[@plan.component_at(replacement.component)]
   if replacement.old_serial != current { return :stale }
   if replacement.new_serial == current { return :same_serial }
+  none
+}
+
+// R13
+fn Lift.handover_refusal(self, handover: Handover) -> Refusal? {
+  if handover.revision != @revision { return :stale }
+  if @states.any(state => state != :witnessed) { return :blocked }
   none
 }
 

@@ -13,11 +13,13 @@ pub table Refusal    | status: u16 {
   invalid_field      | 400
   bad_team           | 422
   bad_plan           | 422
+  handed_over        | 409
   already_passed     | 409
   prerequisite       | 409
   not_witnessable    | 409
   stale              | 409
   same_serial        | 409
+  blocked            | 409
   limit              | 409
 }
 

@@ -23,6 +23,7 @@ pub fn add(edit router: http.Router<Text>) {
   router.write("POST /lifts/:id/tests/:key/records", record)
   router.write("POST /lifts/:id/tests/:key/witness", witness)
   router.write("POST /lifts/:id/components/:key/replacements", replace_component)
+  router.write("POST /lifts/:id/handover", hand_over)
 }
 
 // Only plain decimal, with no sign or leading zeros, names a lift.
@@ -96,6 +97,10 @@ fn replace_component(
   append(caller, request, lift_id(id), :replacement(key), body)
 }
 
+fn hand_over(caller: SignedIn<Text>, request: Request, id: Str, body: Body) -> Response {
+  append(caller, request, lift_id(id), :handover, body)
+}
+
 fn append(
   caller: SignedIn<Text>,
   request: Request,
@@ -113,6 +118,7 @@ fn append(
   database.write(request, caller, (state, tx) => {
     match state.append(id, tx.user_id, tx.now, new.note, new.action) {
       :added(seq, entry) => http.json(201, views.entry(seq, entry))
+      :refused(:blocked) => http.json(409, views.blocked(state.lift_for(tx.user_id, id)))
       :refused(refusal) => fail refusal.error()
     }
   })

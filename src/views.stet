@@ -63,7 +63,13 @@ pub fn entry(seq: Int, shown: Entry) -> Text {
       .put("component", replacement.component)
       .put("old_serial", replacement.old_serial)
       .put("new_serial", replacement.new_serial)
+    :handover(handover) => common.put("kind", "handover").put("revision", handover.revision)
   }
 
   whole.finish()
+}
+
+// The only refusal that has more than its word.
+pub fn blocked(shown: Lift) -> Text {
+  json.object().put("error", "blocked").put("blocking", shown.blocking()).finish()
 }

@@ -1,0 +1,93 @@
+// Handing a lift over (R13).
+import json
+import server/scenarios { Reply, kill, start }
+import ./clients {
+  add_lift, client, hand_over, has_fields, outcome, pass_and_accept, record, refit, shown_lift,
+  with_server, witness,
+}
+
+with scenarios
+
+test "SPEC.md's first example: a new brake blocks the handover until its tests are witnessed again" {
+  with_server(() => {
+    add_lift()
+    pass_and_accept(["hold", "stop", "force"])
+    expect has_fields(refit("brake", "B1", "B2"), `{"seq":7,"voided":["hold","stop"]}`)
+    expect outcome(hand_over(6)) == "409 stale"
+    expect json.equals(hand_over(7).body, `{"error":"blocked","blocking":["hold","stop"]}`)
+
+    pass_and_accept(["hold"])
+    _ = record("stop")
+    expect json.equals(hand_over(10).body, `{"error":"blocked","blocking":["stop"]}`)
+    _ = witness("stop", 10)
+    expect has_fields(hand_over(11), `{"seq":12,"kind":"handover","revision":11,"voided":[]}`)
+  })
+}
+
+test "only an inspector hands a lift over, and then it can be read but not changed" {
+  with_server(() => {
+    add_lift()
+    pass_and_accept(["hold", "stop", "force"])
+    expect outcome(hand_over(6, by: "eve")) == "404 not_found"
+    expect outcome(hand_over(6, by: "ann")) == "403 forbidden"
+    expect outcome(client("bob").post("/lifts/1/handover", `{"note":7}`)) == "400 missing_field"
+    expect outcome(hand_over(6, by: "di")) == "201"
+
+    for reply in [record("hold"), witness("hold", 1), refit("brake", "B1", "B2"), hand_over(7)] {
+      expect outcome(reply) == "409 handed_over"
+    }
+
+    expect outcome(hand_over(-1)) == "400 invalid_field"
+    expect has_fields(shown_lift(), `{"status":"handed_over","revision":7,"blocking":[]}`)
+  })
+}
+
+test "the owner's example session" {
+  with_server(() => {
+    created = client("ann").post(
+      "/lifts",
+      """
+        \{"name":"Block A","installers":["ann"],"inspectors":["bob"],
+        "components":[\{"key":"brake","serial":"B1"}],
+        "tests":[\{"key":"hold","uses":["brake"]},\{"key":"stop","after":["hold"]}]}
+        """,
+    )
+    expect created.status() == 201 and has_fields(created, """
+      \{"id":1,"owner":"ann","status":"open","revision":0,
+      "states":\{"hold":"pending","stop":"pending"},"blocking":["hold","stop"]}
+      """)
+
+    expect_entry(
+      record("hold"),
+      `{"seq":1,"kind":"record","by":"ann","test":"hold","result":"pass","note":"","voided":[]}`,
+    )
+    slid =
+      client("ann").post("/lifts/1/tests/stop/records", `{"result":"fail","note":"Slid too far"}`)
+    expect_entry(slid, `{"seq":2,"test":"stop","result":"fail","note":"Slid too far","voided":[]}`)
+    expect_entry(refit("brake", "B1", "B2"), """
+      \{"seq":3,"kind":"replacement","component":"brake","old_serial":"B1","new_serial":"B2",
+      "voided":["hold","stop"]}
+      """)
+
+    blocked = hand_over(3)
+    expect outcome(blocked) == "409 blocked" and has_fields(blocked, `{"blocking":["hold","stop"]}`)
+    expect_entry(record("hold"), `{"seq":4,"test":"hold","result":"pass"}`)
+    expect outcome(witness("hold", 1)) == "409 stale"
+    expect_entry(record("stop"), `{"seq":5,"test":"stop","result":"pass"}`)
+    expect_entry(witness("hold", 4), """
+      \{"seq":6,"kind":"witness","by":"bob","test":"hold","record":4,"verdict":"accept","voided":[]}
+      """)
+
+    kill()
+    start([])
+    expect_entry(
+      witness("stop", 5),
+      `{"seq":7,"kind":"witness","test":"stop","record":5,"verdict":"accept"}`,
+    )
+    expect_entry(hand_over(7), `{"seq":8,"kind":"handover","by":"bob","revision":7,"voided":[]}`)
+  })
+}
+
+fn expect_entry(reply: Reply, fields: Str) {
+  expect reply.status() == 201 and has_fields(reply, fields)
+}
