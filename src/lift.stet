@@ -45,6 +45,16 @@ pub fn Lift.blocking(self) -> List<Key> {
   @plan.keys_where(@states.map(state => state != :witnessed))
 }
 
+// Why the lift can't be deleted by this member (R14).
+pub fn Lift.deletion_refusal(self, caller: Str) -> Refusal? {
+  claim (result is none) == (caller == @team.owner and @status == :open and @revision == 0)
+
+  if caller != @team.owner { return :forbidden }
+  if @status == :handed_over { return :handed_over }
+  if @revision > 0 { return :has_history }
+  none
+}
+
 // `done` has the tests that the action voided.
 pub type Outcome = done(List<Key>) | refused(Refusal)
 

@@ -19,6 +19,7 @@ pub fn add(edit router: http.Router<Text>) {
   router.write("POST /lifts", create)
   router.read("GET /lifts", list)
   router.read("GET /lifts/:id", show)
+  router.write("DELETE /lifts/:id", delete)
   router.read("GET /lifts/:id/history", history)
   router.write("POST /lifts/:id/tests/:key/records", record)
   router.write("POST /lifts/:id/tests/:key/witness", witness)
@@ -60,6 +61,14 @@ fn show(caller: SignedIn<Text>, request: Request, id: Str) -> Response {
   number = lift_id(id)
   lift = database.read(request, state => state.lift_for(caller.id, number))
   http.json(200, views.lift(number, lift))
+}
+
+fn delete(caller: SignedIn<Text>, request: Request, id: Str) -> Response {
+  number = lift_id(id)
+  database.write(request, caller, (state, tx) => {
+    state.delete_lift(tx.user_id, number)
+    http.json(200, views.deleted(number))
+  })
 }
 
 fn history(

@@ -16,10 +16,11 @@ pub State is store.Tables
 
 pub const database = saved_state.Database<State>.new()
 
-pub data LiftIndexes { member: store.Index<Text> }
+pub data LiftIndexes { member: store.Index<Text>, owner: store.Index<Text> }
 
 LiftIndexes is store.Indexes<Int, Lift> {
   fn add_keys(edit self, _id: Int, lift: Lift) {
+    @owner.add(lift.team.owner)
     for name in lift.team.installers { @member.add(name) }
     for name in lift.team.inspectors { @member.add(name) }
   }
@@ -36,11 +37,22 @@ pub fn State.lift_for(self, caller: Str, id: Int) -> Lift {
   found
 }
 
+// How many lifts there may be, including those that were handed over.
+pub data Caps { per_owner: Int = 2_000, in_all: Int = 50_000 }
+
 // Returns the new lift's id.
-pub fn State.add_lift(edit self, take lift: Lift) -> Int {
+pub fn State.add_lift(edit self, take lift: Lift, caps: Caps = Caps {}) -> Int {
+  owned = @lifts.count_by(it => it.owner, lift.team.owner)
+  if owned >= caps.per_owner or @lifts.size() >= caps.in_all { fail Refusal.limit.error() }
+
   @last_id += 1
   @lifts.insert(@last_id, lift)
   @last_id
+}
+
+pub fn State.delete_lift(edit self, caller: Str, id: Int) {
+  if @lift_for(caller, id).deletion_refusal(caller) is some(refusal) { fail refusal.error() }
+  @lifts.remove(id)
 }
 
 pub type Appended = added(Int, Entry) | refused(Refusal)
@@ -87,5 +99,11 @@ pub State is saved_state.Stored {
     })
 
     tx.guard_rule("each change to a lift has the next entry of its history", is_recorded)
+
+    keeps_history = lifts.all_changes(before.lifts, (id, _, new_lift) => {
+      new_lift is not none or history.count_under(id) == 0
+    })
+
+    tx.guard_rule("a lift that has a history is never deleted", keeps_history)
   }
 }

@@ -5,8 +5,8 @@ import ./entries { Record }
 import ./plan { DraftTest, Plan }
 import ./team { Team }
 
-fn new_lift() -> Lift {
-  team = Team.of("ann", ["ann"], ["bob"], ["ann", "bob"]) else panic("a valid team")
+fn new_lift(owner: Str = "ann") -> Lift {
+  team = Team.of(owner, ["ann", "cy"], ["bob"], ["ann", "bob", "cy"]) else panic("a valid team")
   plan = Plan.of(["brake"], [DraftTest { key: "hold", uses: ["brake"] }]) else panic("a valid plan")
   Lift("Block A", team, plan, ["B1"])
 }
@@ -53,4 +53,23 @@ test "each change to a lift has the next entry of its history" {
   expect not is_allowed(before, state => {
     _ = state.lifts.update(1, lift => { _ = lift.step("ann", failed_run) })
   })
+}
+
+test "a lift that has a history is never deleted" {
+  var before = state_with_an_entry()
+  _ = before.add_lift(new_lift())
+  expect is_allowed(before, state => state.lifts.remove(2))
+  expect not is_allowed(before, state => state.lifts.remove(1))
+}
+
+test "lifts are capped for each owner and in all, and a deleted one doesn't count" {
+  var state = State {}
+  caps = Caps { per_owner: 2, in_all: 3 }
+  for id in 1..=2 { expect state.add_lift(new_lift("ann"), caps) == id }
+  expect state.add_lift(new_lift("ann"), caps) fails e and e.code == "limit"
+  expect state.add_lift(new_lift("cy"), caps) == 3
+  expect state.add_lift(new_lift("cy"), caps) fails e and e.code == "limit"
+
+  state.delete_lift("ann", 1)
+  expect state.add_lift(new_lift("ann"), caps) == 4
 }

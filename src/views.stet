@@ -42,6 +42,8 @@ fn summary_fields(id: Int, shown: Lift) -> json.Writer {
     .put("revision", shown.revision)
 }
 
+pub fn deleted(id: Int) -> Text { json.object().put("deleted", id).finish() }
+
 pub fn entry(seq: Int, shown: Entry) -> Text {
   common = json.object()
     .put("seq", seq)
