@@ -1,6 +1,8 @@
 // A lift, as it stands after the entries of its history.
+part promises
+
 import server/store
-import ./entries { Action, Handover, Record, Replacement, Serial, Target, Witness }
+import ./entries { Action, Handover, Number, Record, Replacement, Serial, Target, Witness }
 import ./plan { Key, Plan, TestState }
 import ./refusals { Refusal }
 import ./team { Team }
@@ -60,6 +62,48 @@ pub type Outcome = done(List<Key>) | refused(Refusal)
 
 // Takes an action, if the caller may and the rules allow it. Nothing else changes a lift.
 pub fn Lift.step(edit self, caller: Str, action: Action) -> Outcome {
+  // P4
+  claim never panics
+  claim (result is :done(_)) == (old self).allows(caller, action)
+  claim if result is :done(_) { @revision == old @revision + 1 } else { self == old self }
+  claim if (old self).is_witnessed_in_order() { @is_witnessed_in_order() }
+
+  // What a success does to the tests, and what it reports as voided.
+  claim @team == old @team and @plan == old @plan
+  claim if result is :done(voided) {
+    every at, test in @plan.tests {
+      @states[at] == (old self).state_after(action, at)
+        and voided.has(test.key) == (@states[at] == :void and (old @states)[at] != :void)
+    }
+  }
+
+  // No lift is handed over with a test outstanding, or changed afterward.
+  claim if old @status == :handed_over {
+    self == old self
+  } else if @status == :handed_over {
+    @is_all_witnessed()
+  }
+
+  // No new part goes into service untested: a test that uses it has to be run again.
+  claim every used, serial in @serials {
+    if serial != (old @serials)[used] {
+      not @is_all_witnessed() and every at, test in @plan.tests {
+        if test.uses.has(used) { @states[at] is :pending | :void }
+      }
+    }
+  }
+
+  // Only an inspector, who installs nothing on this lift, makes a test witnessed, and only by
+  // naming its latest run.
+  claim every at, state in @states {
+    if state == :witnessed and (old @states)[at] != :witnessed {
+      @team.inspectors.has(caller)
+        and not @team.installers.has(caller)
+        and action is :witness(witness)
+        and @records[at] == witness.record
+    }
+  }
+
   if @refusal(caller, action) is some(refusal) { return :refused(refusal) }
 
   before = copy @states
@@ -75,6 +119,7 @@ pub fn Lift.step(edit self, caller: Str, action: Action) -> Outcome {
       match witness.verdict {
         :accept => @states[at] = :witnessed
         :reject => {
+          proof voiding.dependence_spreads(@plan, :rejected(witness.test))
           @states = voiding.void(@plan, @states, :rejected(witness.test))
           @states[at] = :failed
         }
@@ -82,20 +127,20 @@ pub fn Lift.step(edit self, caller: Str, action: Action) -> Outcome {
     }
     :replacement(replacement) => {
       @serials[@plan.component_at(replacement.component)] = replacement.new_serial
+      proof voiding.dependence_spreads(@plan, :replaced(replacement.component))
       @states = voiding.void(@plan, @states, :replaced(replacement.component))
     }
     :handover(_) => @status = :handed_over
   }
 
-  :done(
-    @plan.keys_where(
-      List.filled_by(@states.size, at => @states[at] == :void and before[at] != :void)
-    )
-  )
+  is_voided = List.filled_by(@states.size, at => @states[at] == :void and before[at] != :void)
+  :done(@plan.keys_where(is_voided))
 }
 
 // Why the action would be refused, in the order of SPEC.md's table of failures.
 fn Lift.refusal(self, caller: Str, action: Action) -> Refusal? {
+  claim (result is none) == @allows(caller, action)
+
   if @access_refusal(caller, action.target()) is some(refusal) { return refusal }
   if @status == :handed_over { return :handed_over }
 

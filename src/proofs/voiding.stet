@@ -27,6 +27,17 @@ pub proof fn depends_by_one_step(plan: Plan, at: Int, cause: Cause) {
   }
 }
 
+// A test depends on whatever touches it, and on whatever its prerequisites depend on.
+pub proof fn dependence_spreads(plan: Plan, cause: Cause) {
+  claim every at, test in plan.tests {
+    (if is_touched(plan, at, cause) { depends(plan, at, cause) }) and every earlier in test.after {
+      if depends(plan, earlier, cause) { depends(plan, at, cause) }
+    }
+  } by {
+    depends_by_one_step(plan, at, cause)
+  }
+}
+
 proof fn lengthen(plan: Plan, chain: Chain, earlier: Int, at: Int, cause: Cause) {
   require leads(plan, chain, earlier, cause) and is_prerequisite(plan, earlier, at)
   claim depends(plan, at, cause)

@@ -1,0 +1,76 @@
+// What `Lift.step` promises, in SPEC.md's words. Nothing here calls the code that it judges.
+part of lift
+
+// Whether the roles, R7 to R13 and the cap on entries allow the action.
+pub spec fn Lift.allows(self, caller: Str, action: Action) -> Bool {
+  @status == :open and @revision < 5_000 and match action {
+    :record(record) => @team.installers.has(caller) and any at, test in @plan.tests {
+      test.key == record.test
+        and @states[at] is :pending | :failed | :void
+        and every earlier in test.after { @states[earlier] is :passed | :witnessed }
+    }
+    :witness(witness) => @team.inspectors.has(caller) and any at, test in @plan.tests {
+      test.key == witness.test
+        and @states[at] == :passed
+        and @records[at] == witness.record
+        and (witness.verdict == :reject
+          or every earlier in test.after { @states[earlier] == :witnessed })
+    }
+    :replacement(replacement) => @team.installers.has(caller) and any at, key in @plan.components {
+      key == replacement.component
+        and @serials[at] == replacement.old_serial
+        and replacement.new_serial != replacement.old_serial
+    }
+    :handover(handover) =>
+      @team.inspectors.has(caller) and handover.revision == @revision and @is_all_witnessed()
+  }
+}
+
+// The state that a successful action leaves a test in (R7, R9, R11, R12).
+pub spec fn Lift.state_after(self, action: Action, at: Int) -> TestState {
+  require 0 <= at < @states.size
+
+  (key, state) = (@plan.tests[at].key, @states[at])
+  voided: TestState = if state == :pending { :pending } else { :void }
+  match action {
+    :record(record) if record.test == key => if record.result == :passed {
+      :passed
+    } else {
+      :failed
+    }
+    :witness(witness) if witness.test == key => if witness.verdict == :accept {
+      :witnessed
+    } else {
+      :failed
+    }
+    :witness(witness)
+      if witness.verdict == :reject and voiding.depends(@plan, at, :rejected(witness.test)) =>
+        voided
+    :replacement(replacement) if voiding.depends(@plan, at, :replaced(replacement.component)) =>
+      voided
+    else => state
+  }
+}
+
+pub spec fn Lift.is_all_witnessed(self) -> Bool {
+  every state in @states { state == :witnessed }
+}
+
+// Whether every prerequisite of a witnessed test is witnessed too.
+pub spec fn Lift.is_witnessed_in_order(self) -> Bool {
+  every at, test in @plan.tests {
+    if @states[at] == :witnessed {
+      every earlier in test.after { @states[earlier] == :witnessed }
+    }
+  }
+}
+
+// P3
+pub proof fn handover_decision(lift: Lift, caller: Str, revision: Number) {
+  claim (lift.refusal(caller, :handover(Handover { revision })) is none)
+    == (lift.team.inspectors.has(caller)
+      and lift.status == :open
+      and revision == lift.revision
+      and revision < 5_000
+      and lift.is_all_witnessed())
+}
