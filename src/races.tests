@@ -1,0 +1,70 @@
+// P7. With `only: []`, `simulate` adds no faults, and tries many orders of the server's tasks.
+import tasks
+import server/scenarios
+import ./clients {
+  add_lift, client, hand_over, has_fields, outcome, pass_and_accept, record, refit, shown_lift,
+  usual_plan, with_server, witness,
+}
+
+with scenarios
+
+test "of a replacement and a handover that race, exactly one succeeds" {
+  set_time_limit(120s)
+  with_server(() => {
+    add_lift()
+    pass_and_accept(["hold", "stop", "force"])
+    (replaced, handed) = simulate(only: [], () => {
+      tasks.all(() => outcome(refit("brake", "B1", "B2")), () => outcome(hand_over(6)))
+    })
+
+    if replaced == "201" {
+      expect handed == "409 stale"
+      expect has_fields(shown_lift(), `{"status":"open","revision":7,"blocking":["hold","stop"]}`)
+    } else {
+      expect replaced == "409 handed_over" and handed == "201"
+      expect has_fields(shown_lift(), `{"status":"handed_over","revision":7,"blocking":[]}`)
+    }
+  })
+}
+
+test "an acceptance that races a replacement never outlives it" {
+  with_server(() => {
+    add_lift()
+    _ = record("hold")
+    (accepted, replaced) = simulate(only: [], () => {
+      tasks.all(() => outcome(witness("hold", 1)), () => refit("brake", "B1", "B2").int_at("seq"))
+    })
+
+    expect (accepted, replaced) is ("201", 3) | ("409 not_witnessable", 2)
+    expect shown_lift().text_at("states.hold") == "void"
+  })
+}
+
+test "a deletion that races a record never loses it" {
+  with_server(() => {
+    add_lift()
+    outcomes = simulate(only: [], () => {
+      tasks.all(
+        () => outcome(client("ann").delete("/lifts/1")),
+        () => outcome(record("hold", by: "cy")),
+      )
+    })
+
+    expect outcomes is ("200", "404 not_found") | ("409 has_history", "201")
+  })
+}
+
+test "simultaneous calls get different ids, and only one of them replaces a serial" {
+  with_server(() => {
+    add_lift()
+    replies = simulate(only: [], () => tasks.map_index(3, i => {
+      (
+        client("ann").post("/lifts", usual_plan).int_at("id"),
+        outcome(refit("door", "D1", "new {i}")),
+      )
+    }))
+
+    expect replies.map(reply => reply.0).sorted() == [2, 3, 4]
+    expect replies.map(reply => reply.1).sorted() == ["201", "409 stale", "409 stale"]
+  })
+}
