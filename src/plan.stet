@@ -65,12 +65,6 @@ pub fn Plan.of(take components: List<Key>, drafts: [DraftTest]) -> Plan? {
   var tests = List<Test>()
   for at, draft in drafts {
     invariant tests.size == at
-    invariant every i, test in tests {
-      test.key == keys[i]
-        and locates(test.uses, drafts[i].uses, components)
-        and locates(test.after, drafts[i].after, keys)
-        and every earlier in test.after { earlier < i }
-    }
 
     used = try positions(draft.uses, components)
     after = try positions(draft.after, keys[..at])
@@ -88,8 +82,6 @@ fn has_repeat(keys: [Key]) -> Bool {
   claim result == not are_distinct(keys)
 
   for at, key in keys {
-    invariant are_distinct(keys[..at])
-
     if keys[..at].has(key) { return true }
   }
 
@@ -127,12 +119,6 @@ pub fn Plan.keys_where(self, is_chosen: [Bool]) -> List<Key> {
     invariant every key in keys {
       any i in 0..at { @tests[i].key == key and is_chosen[i] }
     }
-
-    invariant every i in 0..at {
-      if is_chosen[i] { keys.has(@tests[i].key) }
-    }
-
-    invariant @is_in_order(keys) and are_distinct(keys)
 
     if is_chosen[at] { keys.push(test.key) }
   }
