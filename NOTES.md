@@ -6,6 +6,9 @@
   through a proxy.
 - GET and DELETE bodies "are ignored", but any body over the limit gets 413. Should a large one on
   those methods be ignored too? It gets 413, since that row of the table doesn't say "POST".
+- SPEC.md allows only three variables, but the server library also reads its own optional ones, such
+  as HOSTS, STET_MEMORY and BACKUP_SENT, which names a folder that it then reads. Is that acceptable?
+  They are left as they are, and none has to be set.
 
 ## Rules that must always hold
 1. A lift is never handed over until every test is witnessed, and nothing changes it afterward.
@@ -17,3 +20,17 @@
 6. The history tells the whole story: each change adds one entry, no entry is ever altered, and a
    refused call changes nothing.
 7. A change that was answered is never lost, and none is ever half saved.
+
+## Other rules that a user would notice
+- If a JSON object repeats a name, the last value counts.
+- A body that begins with a byte-order mark, or has half a surrogate pair anywhere, is `bad_json`.
+- An `after` parameter that's empty or given twice is `invalid_field`.
+- A name in a member list that isn't in TOKENS is `bad_team`, even if it's empty. A malformed key in
+  `uses` or `after` is `invalid_field`.
+- An `idempotency-key` header is ignored, so a repeated call runs again.
+- A GET route also answers HEAD.
+- A failure that SPEC.md doesn't list keeps its HTTP status, such as 507 for a full disk or 414 for a
+  path of over 4,096 bytes. Its word is the server library's if there is one, and otherwise
+  `server_error` or `bad_request`.
+- PORT defaults to 8080, and DATA to `data`. The service doesn't start without TOKENS, or if a token
+  is listed twice. It doesn't check a token's form, and only logs a warning about a short one.
