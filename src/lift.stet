@@ -3,7 +3,7 @@ part promises
 
 import server/store
 import ./entries { Action, Handover, Number, Record, Replacement, Serial, Target, Witness }
-import ./plan { Key, Plan, TestState }
+import ./plan { Key, Plan, TestState, are_distinct }
 import ./refusals { Refusal }
 import ./team { Team }
 import ./voiding
@@ -36,6 +36,8 @@ pub fn Lift.new(
   take serials: List<Serial>,
 ) -> Lift {
   require serials.size == plan.components.size
+  claim result.name == old name and result.team == old team and result.plan == old plan
+  claim result.serials == old serials and result.is_untouched()
 
   states = List.filled(plan.tests.size, TestState.pending)
   records = List<Int?>.filled(plan.tests.size, none)
@@ -44,6 +46,9 @@ pub fn Lift.new(
 
 // The tests that stand in the way of a handover, in plan order.
 pub fn Lift.blocking(self) -> List<Key> {
+  claim every at, test in @plan.tests { result.has(test.key) == (@states[at] != :witnessed) }
+  claim @plan.is_in_order(result) and are_distinct(result)
+
   @plan.keys_where(@states.map(state => state != :witnessed))
 }
 
@@ -68,14 +73,9 @@ pub fn Lift.step(edit self, caller: Str, action: Action) -> Outcome {
   claim if result is :done(_) { @revision == old @revision + 1 } else { self == old self }
   claim if (old self).is_witnessed_in_order() { @is_witnessed_in_order() }
 
-  // What a success does to the tests, and what it reports as voided.
+  // All that a success does, and what it reports as voided.
   claim @team == old @team and @plan == old @plan
-  claim if result is :done(voided) {
-    every at, test in @plan.tests {
-      @states[at] == (old self).state_after(action, at)
-        and voided.has(test.key) == (@states[at] == :void and (old @states)[at] != :void)
-    }
-  }
+  claim if result is :done(voided) { @follows(old self, action, voided) }
 
   // No lift is handed over with a test outstanding, or changed afterward.
   claim if old @status == :handed_over {

@@ -1,5 +1,13 @@
-// What `Lift.step` promises, in SPEC.md's words. Nothing here calls the code that it judges.
+// What a lift promises, in SPEC.md's words. Nothing here calls the code that it judges.
 part of lift
+
+// Whether the lift is as a new one has to be (R5).
+pub spec fn Lift.is_untouched(self) -> Bool {
+  @status == :open
+    and @revision == 0
+    and (every state in @states { state == :pending })
+    and every record in @records { record is none }
+}
 
 // Whether the roles, R7 to R13 and the cap on entries allow the action.
 pub spec fn Lift.allows(self, caller: Str, action: Action) -> Bool {
@@ -23,6 +31,48 @@ pub spec fn Lift.allows(self, caller: Str, action: Action) -> Bool {
     }
     :handover(handover) =>
       @team.inspectors.has(caller) and handover.revision == @revision and @is_all_witnessed()
+  }
+}
+
+// Whether this is the lift that a successful action makes of `was`, in every field, and `voided` is
+// the tests that became void, in plan order.
+pub spec fn Lift.follows(self, was: Lift, action: Action, voided: [Key]) -> Bool {
+  // A field that's added to Lift has to be named here too.
+  Lift { name, team, plan, serials, states, records, status, revision } = self
+
+  name == was.name
+    and team == was.team
+    and plan == was.plan
+    and revision == was.revision + 1
+    and status == (if action is :handover(_) { :handed_over } else { was.status })
+    and (every at, serial in serials { serial == was.serial_after(action, at) })
+    and (every at, state in states { state == was.state_after(action, at) })
+    and (every at, record in records { record == was.record_after(action, at) })
+    and (every at, test in plan.tests {
+      voided.has(test.key) == (states[at] == :void and was.states[at] != :void)
+    })
+    and plan.is_in_order(voided)
+    and are_distinct(voided)
+}
+
+// The serial that a successful action leaves a component with (R11).
+pub spec fn Lift.serial_after(self, action: Action, at: Int) -> Serial {
+  require 0 <= at < @serials.size
+
+  match action {
+    :replacement(replacement) if replacement.component == @plan.components[at] =>
+      replacement.new_serial
+    else => @serials[at]
+  }
+}
+
+// The seq of a test's latest record after a successful action. Voiding leaves it alone (R12).
+pub spec fn Lift.record_after(self, action: Action, at: Int) -> Int? {
+  require 0 <= at < @records.size
+
+  match action {
+    :record(record) if record.test == @plan.tests[at].key => @revision + 1
+    else => @records[at]
   }
 }
 
