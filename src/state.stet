@@ -26,11 +26,15 @@ LiftIndexes is store.Indexes<Int, Lift> {
   }
 }
 
+pub spec fn State.is_member(self, caller: Str, id: Int) -> Bool {
+  @lifts.row(id) is some(lift)
+    and (lift.team.installers.has(caller) or lift.team.inspectors.has(caller))
+}
+
 // Every route that names a lift finds it here. To anyone but a member, it doesn't exist (R2).
 pub fn State.lift_for(self, caller: Str, id: Int) -> Lift {
-  claim if succeeds {
-    result.team.installers.has(caller) or result.team.inspectors.has(caller)
-  }
+  claim succeeds == @is_member(caller, id)
+  claim if succeeds { @lifts.row(id) == some(result) }
 
   found = @lifts.get(id) else fail Refusal.not_found.error()
   if not found.team.has(caller) { fail Refusal.not_found.error() }
@@ -42,6 +46,15 @@ pub data Caps { per_owner: Int = 2_000, in_all: Int = 50_000 }
 
 // Returns the new lift's id.
 pub fn State.add_lift(edit self, take lift: Lift, caps: Caps = Caps {}) -> Int {
+  claim if fails { identical(self, old self) }
+  claim if succeeds {
+    result == old @last_id + 1
+      and @last_id == result
+      and @lifts.row(result) == some(old lift)
+      and @lifts.differs_only_at(old @lifts, result)
+      and identical(@history, old @history)
+  }
+
   owned = @lifts.count_by(it => it.owner, lift.team.owner)
   if owned >= caps.per_owner or @lifts.size() >= caps.in_all { fail Refusal.limit.error() }
 
@@ -51,6 +64,18 @@ pub fn State.add_lift(edit self, take lift: Lift, caps: Caps = Caps {}) -> Int {
 }
 
 pub fn State.delete_lift(edit self, caller: Str, id: Int) {
+  claim succeeds
+    == ((old @lifts).row(id) is some(lift)
+      and caller == lift.team.owner
+      and lift.status == :open
+      and lift.revision == 0)
+  claim if fails { identical(self, old self) }
+  claim if succeeds {
+    @lifts.row(id) is none
+      and @lifts.differs_only_at(old @lifts, id)
+      and identical(self, State { ..old self, lifts: @lifts })
+  }
+
   if @lift_for(caller, id).deletion_refusal(caller) is some(refusal) { fail refusal.error() }
   @lifts.remove(id)
 }
@@ -66,6 +91,32 @@ pub fn State.append(
   note: Note,
   action: Action,
 ) -> Appended {
+  // It adds an entry whenever the rules allow the action, and otherwise changes nothing.
+  claim succeeds == (old self).is_member(by, id)
+  claim (succeeds and result is :added(_, _))
+    == ((old @lifts).row(id) is some(was) and was.allows(by, action))
+  claim if fails or result is :refused(_) { identical(self, old self) }
+
+  // The entry is the one that was asked for, and the saved lift is what it makes of the old one.
+  claim if succeeds and result is :added(seq, entry) {
+    entry.by == by
+      and entry.at == at
+      and entry.note == note
+      and entry.action == action
+      and (old @history).row((id, seq)) is none
+      and @history.row((id, seq)) == some(entry)
+      and (old @lifts).row(id) is some(was)
+      and @lifts.row(id) is some(saved)
+      and saved.follows(was, action, entry.voided)
+      and seq == saved.revision
+  }
+
+  // Nothing else changes.
+  claim @lifts.differs_only_at(old @lifts, id) and @last_id == old @last_id
+  claim if succeeds and result is :added(seq, _) {
+    @history.differs_only_at(old @history, (id, seq))
+  }
+
   var lift = @lift_for(by, id)
   match lift.step(by, action) {
     :refused(refusal) => :refused(refusal)
