@@ -2,11 +2,11 @@
 part of lift
 
 // Whether the lift is as a new one has to be (R5).
-pub spec fn Lift.is_untouched(self) -> Bool {
+pub fn Lift.is_untouched(self) -> Bool {
   @status == :open
     and @revision == 0
-    and (every state in @states { state == :pending })
-    and every record in @records { record is none }
+    and @states.all(state => state == :pending)
+    and @records.all(record => record is none)
 }
 
 // Whether the roles, R7 to R13 and the cap on entries allow the action.

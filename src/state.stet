@@ -1,4 +1,6 @@
-// The stored data, and the rules that every change to it has to follow.
+// The stored data, and the ways to find and change it.
+part rules
+
 import server/saved_state { Tx }
 import server/store
 import ./entries { Action, Entry, Note }
@@ -126,35 +128,5 @@ pub fn State.append(
       @history.insert((id, seq), entry)
       :added(seq, entry)
     }
-  }
-}
-
-pub State is saved_state.Stored {
-  // This runs after every change, whichever route made it. If a rule is broken, nothing is saved.
-  fn rules(before: State, after: State, edit tx: Tx) {
-    State { lifts, history, last_id } = after
-
-    has_new_ids = lifts.all_changes(before.lifts, (id, old_lift, _) => {
-      old_lift is not none or before.last_id < id <= last_id
-    })
-
-    tx.guard_rule("an id is never reused", has_new_ids and before.last_id <= last_id)
-    tx.guard_rule(
-      "an entry is never changed or removed",
-      history.all_old_rows(before.history, _ => false),
-    )
-
-    is_recorded = lifts.all_changes(before.lifts, (id, old_lift, new_lift) => {
-      (some(was), some(lift)) = (old_lift, new_lift) else return true
-      lift.revision == was.revision + 1 and history.has((id, lift.revision))
-    })
-
-    tx.guard_rule("each change to a lift has the next entry of its history", is_recorded)
-
-    keeps_history = lifts.all_changes(before.lifts, (id, _, new_lift) => {
-      new_lift is not none or history.count_under(id) == 0
-    })
-
-    tx.guard_rule("a lift that has a history is never deleted", keeps_history)
   }
 }

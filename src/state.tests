@@ -1,8 +1,8 @@
 // Each test breaks a rule in `State.rules` on purpose, so that it's noticed if the rule is
 // weakened.
 import error
-import ./entries { Record }
-import ./plan { DraftTest, Plan }
+import ./entries { Handover, Record, Replacement, Serial, Witness }
+import ./plan { DraftTest, Key, Plan }
 import ./team { Team }
 
 fn new_lift(owner: Str = "ann") -> Lift {
@@ -11,24 +11,40 @@ fn new_lift(owner: Str = "ann") -> Lift {
   Lift("Block A", team, plan, ["B1"])
 }
 
-fn is_allowed(before: State, change: fn(edit State) fails error.Error) -> Bool {
-  var after = copy before, tx = saved_state.fake_tx("ann", Moment.epoch())
+// The first rule that a change by this caller breaks.
+fn broken_rule(before: State, by: Str, change: fn(edit State) fails error.Error) -> Text? {
+  var after = copy before, tx = saved_state.fake_tx(by, Moment.epoch())
   change(edit after)
   saved_state.run_rules(before, after, edit tx)
-  tx.broken_rule is none
+  "{try tx.broken_rule}"
 }
 
 test "an id is never reused" {
-  before = State { last_id: 5 }
-  expect is_allowed(before, state => { _ = state.add_lift(new_lift()) })
-  expect not is_allowed(before, state => state.lifts.insert(5, new_lift()))
-  expect not is_allowed(before, state => { state.last_id = 4 })
+  (before, rule) = (State { last_id: 5 }, "an id is never reused")
+  expect broken_rule(before, "ann", state => { _ = state.add_lift(new_lift()) }) is none
+  expect broken_rule(before, "ann", state => state.lifts.insert(5, new_lift())) == rule
+  expect broken_rule(before, "ann", state => state.lifts.insert(6, new_lift())) == rule
+  expect broken_rule(before, "ann", state => { state.last_id = 4 }) == rule
 }
 
 const failed_run: Action = :record(Record { test: "hold", result: :failed })
+const passed_run: Action = :record(Record { test: "hold", result: :passed })
 
-fn State.act(edit self, by: Str, action: Action) {
-  expect @append(1, by, Moment.epoch(), "", action) is :added(_, _)
+fn new_brake(new_serial: Serial) -> Action {
+  :replacement(Replacement { component: "brake", old_serial: "B1", new_serial })
+}
+
+fn entry_of(by: Str, action: Action, take voided: List<Key> = []) -> Entry {
+  Entry { by, at: Moment.epoch(), note: "", action, voided }
+}
+
+fn State.act(edit self, by: Str, action: Action, at: Moment = Moment.epoch()) {
+  expect @append(1, by, at, "", action) is :added(_, _)
+}
+
+// Has ann change lift 1, and adds no entry.
+fn State.act_silently(edit self, action: Action) {
+  _ = @lifts.update(1, lift => { expect lift.step("ann", action) is :done(_) })
 }
 
 fn state_with_an_entry() -> State {
@@ -39,27 +55,84 @@ fn state_with_an_entry() -> State {
 }
 
 test "an entry is never changed or removed" {
-  before = state_with_an_entry()
-  expect is_allowed(before, state => state.act("ann", failed_run))
-  expect not is_allowed(before, state => state.history.remove((1, 1)))
-  expect not is_allowed(before, state => {
+  (before, rule) = (state_with_an_entry(), "an entry is never changed or removed")
+  expect broken_rule(before, "ann", state => state.act("ann", failed_run)) is none
+  expect broken_rule(before, "ann", state => state.history.remove((1, 1))) == rule
+  expect broken_rule(before, "ann", state => {
     _ = state.history.update((1, 1), entry => { entry.note = "x" })
-  })
+  }) == rule
 }
 
-test "each change to a lift has the next entry of its history" {
-  before = state_with_an_entry()
-  expect not is_allowed(before, state => state.lifts.put(1, new_lift()))
-  expect not is_allowed(before, state => {
-    _ = state.lifts.update(1, lift => { _ = lift.step("ann", failed_run) })
-  })
+test "a new lift is untouched, and its creator owns it" {
+  rule = "a new lift is untouched, and its creator owns it"
+  var tested = new_lift()
+  _ = tested.step("ann", passed_run)
+  expect broken_rule(State {}, "ann", state => { _ = state.add_lift(tested) }) == rule
+  expect broken_rule(State {}, "cy", state => { _ = state.add_lift(new_lift("ann")) }) == rule
 }
 
-test "a lift that has a history is never deleted" {
+test "a lift that was handed over is never changed or deleted" {
+  rule = "a lift that was handed over is never changed or deleted"
+  var before = state_with_an_entry()
+  before.act("ann", passed_run)
+  before.act("bob", :witness(Witness { test: "hold", record: 2, verdict: :accept }))
+
+  handover: Action = :handover(Handover { revision: 3 })
+  expect broken_rule(before, "bob", state => state.act("bob", handover)) is none
+  before.act("bob", handover)
+  expect broken_rule(before, "ann", state => state.lifts.put(1, new_lift())) == rule
+  expect broken_rule(before, "ann", state => state.lifts.remove(1)) == rule
+}
+
+test "each change to a lift is the one that its next entry tells of" {
+  (before, rule) =
+    (state_with_an_entry(), "each change to a lift is the one that its next entry tells of")
+  expect broken_rule(before, "ann", state => state.lifts.put(1, new_lift())) == rule
+  expect broken_rule(before, "ann", state => state.act_silently(failed_run)) == rule
+
+  for (entry, is_true) in [
+    (entry_of("ann", new_brake("B2"), ["hold"]), true),
+    (entry_of("ann", new_brake("B3"), ["hold"]), false),
+    (entry_of("ann", new_brake("B2")), false),
+    (entry_of("bob", new_brake("B2"), ["hold"]), false),
+    (entry_of("ann", failed_run), false),
+  ] {
+    broken = broken_rule(before, entry.by, state => {
+      state.act_silently(new_brake("B2"))
+      state.history.insert((1, 2), entry)
+    })
+
+    if is_true { expect broken is none } else { expect broken == rule }
+  }
+}
+
+test "an entry is only added with its change to the lift" {
+  (before, rule) = (state_with_an_entry(), "an entry is only added with its change to the lift")
+  entry = entry_of("ann", failed_run)
+  expect broken_rule(before, "ann", state => state.history.insert((1, 2), entry)) == rule
+  for key in [(1, 0), (1, 3), (2, 1)] {
+    expect broken_rule(before, "ann", state => {
+      state.act("ann", failed_run)
+      state.history.insert(key, entry)
+    }) == rule
+  }
+}
+
+test "an entry says who really made it, and when" {
+  (before, rule) = (state_with_an_entry(), "an entry says who really made it, and when")
+  expect broken_rule(before, "cy", state => state.act("ann", failed_run)) == rule
+  expect broken_rule(before, "ann", state => state.act("ann", failed_run, Moment.epoch() + 1s))
+    == rule
+}
+
+test "a lift is only deleted by its owner, and never once it has a history" {
   var before = state_with_an_entry()
   _ = before.add_lift(new_lift())
-  expect is_allowed(before, state => state.lifts.remove(2))
-  expect not is_allowed(before, state => state.lifts.remove(1))
+  expect broken_rule(before, "ann", state => state.lifts.remove(2)) is none
+  expect broken_rule(before, "cy", state => state.lifts.remove(2))
+    == "only its owner deletes a lift"
+  expect broken_rule(before, "ann", state => state.lifts.remove(1))
+    == "a lift that has a history is never deleted"
 }
 
 test "lifts are capped for each owner and in all, and a deleted one doesn't count" {
