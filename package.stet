@@ -6,3 +6,5 @@ limits src/main.stet
   // The store looks for its last backup's receipt here, but only if an operator sets this.
   may read $BACKUP_SENT
   may edit ($DATA or data)
+  // Every change has to be proved to keep the rules in src/rules.stet.
+  nobody may use saved_state.Tx.skip_proof

@@ -42,8 +42,8 @@ fn create(caller: SignedIn<Text>, request: Request, body: Body) -> Response {
   plan = Plan.of(new.components.map(component => component.key), new.tests)
     else fail Refusal.bad_plan.error()
 
-  lift = Lift(new.name, team, plan, new.components.map(component => component.serial))
   database.write(request, caller, (state, _) => {
+    lift = Lift(new.name, team, plan, new.components.map(component => component.serial))
     http.json(201, views.lift(state.add_lift(lift), lift))
   })
 }

@@ -1,5 +1,5 @@
 // The stored data, and the ways to find and change it.
-part rules
+part invariants, rules
 
 import server/saved_state { Tx }
 import server/store

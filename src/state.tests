@@ -64,11 +64,12 @@ test "an entry is never changed or removed" {
 }
 
 test "a new lift is untouched, and its creator owns it" {
-  rule = "a new lift is untouched, and its creator owns it"
+  rule = "a new lift is untouched"
   var tested = new_lift()
   _ = tested.step("ann", passed_run)
   expect broken_rule(State {}, "ann", state => { _ = state.add_lift(tested) }) == rule
-  expect broken_rule(State {}, "cy", state => { _ = state.add_lift(new_lift("ann")) }) == rule
+  expect broken_rule(State {}, "cy", state => { _ = state.add_lift(new_lift("ann")) })
+    == "its creator owns a new lift"
 }
 
 test "a lift that was handed over is never changed or deleted" {
