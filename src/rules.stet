@@ -78,7 +78,8 @@ pub State is saved_state.Stored {
 
     // These are about rows that the change didn't touch, too. Only a test skips the proofs.
     if not tx.skips_proof {
-      proved require if before.is_numbered() { after.is_numbered() and keeps_history }
+      proved require if before.is_valid() { keeps_history }
+      proved require if before.is_valid() { after.is_valid() }
     }
   }
 }

@@ -5,7 +5,10 @@ import server/saved_state { Tx }
 import server/store
 import ./entries { Action, Entry, Note }
 import ./lift { Lift }
+import ./plan { Key, Plan }
 import ./refusals { Refusal }
+import ./team { Team }
+import ./voiding
 
 // The tables are on disk, since SPEC.md's limits allow far more than fits in memory.
 pub type State {
