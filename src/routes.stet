@@ -8,6 +8,7 @@ import ./lift { Lift }
 import ./paging
 import ./plan { Key, Plan }
 import ./refusals { Refusal }
+import ./replies
 import ./state { database }
 import ./team { Team }
 import ./views
@@ -49,26 +50,17 @@ fn create(caller: SignedIn<Text>, request: Request, body: Body) -> Response {
 }
 
 fn list(caller: SignedIn<Text>, request: Request, wanted: paging.Wanted) -> Response {
-  http.json(200, database.read(request, state => {
-    rows = state.lifts.all_with_key(it => it.member, caller.id).after(wanted.start())
-    paging.page("lifts", rows.limit(paging.items_to_read).map(row => {
-      paging.Item { number: row.key(), json: views.summary(row.key(), row.value()) }
-    }))
-  }))
+  database.read(request, state => replies.list(state, caller.id, wanted.start()))
 }
 
 fn show(caller: SignedIn<Text>, request: Request, id: Str) -> Response {
   number = lift_id(id)
-  lift = database.read(request, state => state.lift_for(caller.id, number))
-  http.json(200, views.lift(number, lift))
+  database.read(request, state => replies.show(state, caller.id, number))
 }
 
 fn delete(caller: SignedIn<Text>, request: Request, id: Str) -> Response {
   number = lift_id(id)
-  database.write(request, caller, (state, tx) => {
-    state.delete_lift(tx.user_id, number)
-    http.json(200, views.deleted(number))
-  })
+  database.write(request, caller, (state, tx) => replies.delete(edit state, tx.user_id, number))
 }
 
 fn history(
@@ -78,14 +70,9 @@ fn history(
   wanted: Later<paging.Wanted>,
 ) -> Response {
   number = lift_id(id)
-  http.json(200, database.read(request, state => {
-    _ = state.lift_for(caller.id, number)  // 404 outranks a bad `after`.
-    rows = state.history.all().under(number).after((number, wanted.read().start()))
-    paging.page("entries", rows.limit(paging.items_to_read).map(row => {
-      (_, seq) = row.key()
-      paging.Item { number: seq, json: views.entry(seq, row.value()) }
-    }))
-  }))
+  database.read(request, state => {
+    replies.history(state, caller.id, number, () => wanted.read().start())
+  })
 }
 
 fn record(caller: SignedIn<Text>, request: Request, id: Str, key: Key, body: Body) -> Response {
@@ -119,16 +106,10 @@ fn append(
 ) -> Response {
   // 404 and 403 outrank a bad body, which is read outside the change so that no writer waits for
   // it. The change checks the caller again.
-  denial =
-    database.read(request, state => state.lift_for(caller.id, id).access_refusal(caller.id, target))
-  if denial is some(refusal) { fail refusal.error() }
+  database.read(request, state => replies.check_access(state, caller.id, id, target))
 
   new = bodies.new_entry(target, body.bytes)
   database.write(request, caller, (state, tx) => {
-    match state.append(id, tx.user_id, tx.now, new.note, new.action) {
-      :added(seq, entry) => http.json(201, views.entry(seq, entry))
-      :refused(:blocked) => http.json(409, views.blocked(state.lift_for(tx.user_id, id)))
-      :refused(refusal) => fail refusal.error()
-    }
+    replies.append(edit state, tx.user_id, id, tx.now, new)
   })
 }

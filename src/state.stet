@@ -1,6 +1,7 @@
 // The stored data, and the ways to find and change it.
 part invariants, rules
 
+import error
 import server/saved_state { Tx }
 import server/store
 import ./entries { Action, Entry, Note }
@@ -10,11 +11,12 @@ import ./refusals { Refusal }
 import ./team { Team }
 import ./voiding
 
-// The tables are on disk, since SPEC.md's limits allow far more than fits in memory.
+// The tables are on disk, since SPEC.md's limits allow far more than fits in memory. They are
+// private, so that a route can only read them through a method that asks who the caller is.
 pub type State {
-  pub lifts: store.Table<Int, Lift, store.OnDisk, LiftIndexes> = store.Table(),  // by id
-  pub history: store.Table<(Int, Int), Entry, store.OnDisk> = store.Table(),     // by lift and seq
-  pub last_id: Int = 0,
+  lifts: store.Table<Int, Lift, store.OnDisk, LiftIndexes> = store.Table(),  // by id
+  history: store.Table<(Int, Int), Entry, store.OnDisk> = store.Table(),     // by lift and seq
+  last_id: Int = 0,
 }
 
 pub State is store.Tables
@@ -44,6 +46,33 @@ pub fn State.lift_for(self, caller: Str, id: Int) -> Lift {
   found = @lifts.get(id) else fail Refusal.not_found.error()
   if not found.team.has(caller) { fail Refusal.not_found.error() }
   found
+}
+
+// Describes up to `count` of the caller's lifts, from the first whose id exceeds `start`. A lift
+// can be large, so only one is held at a time.
+pub fn State.map_lifts_for<T: Owned>(
+  self,
+  caller: Str,
+  start: Int,
+  count: Size,
+  describe: fn(Int, Lift) -> T,
+) -> List<T> {
+  rows = @lifts.all_with_key(it => it.member, caller).after(start).limit(count)
+  rows.map(row => describe(row.key(), row.value()))
+}
+
+// Up to `count` of a lift's entries, from the first whose seq exceeds `start()`. That's only called
+// for a member, since 404 outranks a bad `after`.
+pub fn State.entries_for(
+  self,
+  caller: Str,
+  id: Int,
+  start: fn() -> Int fails error.Error,
+  count: Size,
+) -> List<(Int, Entry)> {
+  _ = @lift_for(caller, id)
+  rows = @history.all().under(id).after((id, start())).limit(count)
+  rows.map(row => (row.key().1, row.value()))
 }
 
 // How many lifts there may be, including those that were handed over.
