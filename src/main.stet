@@ -9,6 +9,7 @@ import server/http
 import server/saved_state
 import server/saved_state_disk
 import ./failures
+import ./privacy  // so that its proof is part of the program
 import ./routes
 import ./state { database }
 

@@ -60,6 +60,9 @@ test "a page has 100 of the caller's lifts, and `next` only if more follow" {
     expect client("ann").post("/lifts", plan_with("inspectors", `["eve"]`)).status() == 201
     for _ in 0..101 { add_lift() }
 
+    // `next` mustn't tell bob of this one.
+    expect client("ann").post("/lifts", plan_with("inspectors", `["eve"]`)).status() == 201
+
     first = client("bob").get("/lifts")
     expect first.int_at("lifts.size") == 100 and first.int_at("next") == 101
     expect first.int_at("lifts.0.id") == 2 and first.int_at("lifts.99.id") == 101
