@@ -52,25 +52,37 @@ pub fn add_lift() {
   expect client("ann").post("/lifts", usual_plan).status() == 201
 }
 
-// The helpers below act on lift 1.
+// The helpers below act on lift 1, unless they're given another id.
 pub fn shown_lift() -> Reply { client("ann").get("/lifts/1") }
 
-pub fn record(test: Str, result: Str = "pass", by: Str = "ann") -> Reply {
-  client(by).post("/lifts/1/tests/{test}/records", json.object().put("result", result).finish())
+pub fn record(test: Str, result: Str = "pass", by: Str = "ann", id: Int = 1) -> Reply {
+  client(by).post("/lifts/{id}/tests/{test}/records", json.object().put("result", result).finish())
 }
 
-pub fn witness(test: Str, seq: Int, verdict: Str = "accept", by: Str = "bob") -> Reply {
+pub fn witness(
+  test: Str,
+  seq: Int,
+  verdict: Str = "accept",
+  by: Str = "bob",
+  id: Int = 1,
+) -> Reply {
   body = json.object().put("record", seq).put("verdict", verdict).finish()
-  client(by).post("/lifts/1/tests/{test}/witness", body)
+  client(by).post("/lifts/{id}/tests/{test}/witness", body)
 }
 
-pub fn refit(component: Str, old_serial: Str, new_serial: Str, by: Str = "ann") -> Reply {
+pub fn refit(
+  component: Str,
+  old_serial: Str,
+  new_serial: Str,
+  by: Str = "ann",
+  id: Int = 1,
+) -> Reply {
   body = json.object().put("old_serial", old_serial).put("new_serial", new_serial).finish()
-  client(by).post("/lifts/1/components/{component}/replacements", body)
+  client(by).post("/lifts/{id}/components/{component}/replacements", body)
 }
 
-pub fn hand_over(revision: Int, by: Str = "bob") -> Reply {
-  client(by).post("/lifts/1/handover", json.object().put("revision", revision).finish())
+pub fn hand_over(revision: Int, by: Str = "bob", id: Int = 1) -> Reply {
+  client(by).post("/lifts/{id}/handover", json.object().put("revision", revision).finish())
 }
 
 // Records a pass of each test and accepts it, which makes two entries for each.

@@ -1,28 +1,32 @@
-// P5: makes generated calls on a generated plan, and checks the server against a plain model. The
-// model is written from SPEC.md's words, uses none of the server's code, and learns of a change
-// only from the lift's history.
+// P5: makes generated calls on several generated lifts, and checks the server against a plain
+// model. The model is written from SPEC.md's words, uses none of the server's code, and learns of a
+// change only from the lift's history.
 import json { Json }
 import server/scenarios { Reply, kill, start }
-import ./clients {
-  client, hand_over, has_fields, outcome, plan_with, record, refit, shown_lift, with_server,
-  witness,
-}
+import ./clients { client, hand_over, has_fields, outcome, record, refit, with_server, witness }
 
 with scenarios
 
-type Part = brake | door
-type Trial = a | b | c | d
-type Serial = first | second
-
+data ModelComponent is Json { key: Text, serial: Text }
 data ModelTest is Json { key: Text, uses: List<Text>, after: List<Text> }
 
+// One lift. Its first installer owns it.
 type Model {
+  id: Int,
+  installers: List<Text>,
+  inspectors: List<Text>,
   tests: List<ModelTest>,
   states: Map<Text, Text>,
-  serials: Map<Text, Text> = Map.of_pairs([("brake", "B1"), ("door", "D1")]),
+  serials: Map<Text, Text>,
   records: Map<Text, Int> = Map(),
   status: Text = "open",
   revision: Int = 0,
+  entries: List<Text> = [],
+  is_deleted: Bool = false,
+}
+
+fn Model.is_seen_by(self, name: Str) -> Bool {
+  not @is_deleted and (@installers.has(name) or @inspectors.has(name))
 }
 
 fn Model.test(self, key: Str) -> ModelTest {
@@ -43,6 +47,7 @@ fn Model.blocking(self) -> List<Text> {
 
 fn Model.replay(edit self, entry: json.Node) {
   @revision += 1
+  @entries.push(entry.json())
   expect entry.at("seq").int() == @revision
 
   var reached = List<Text>()
@@ -72,36 +77,66 @@ fn Model.replay(edit self, entry: json.Node) {
   for key in voided { @states[key] = "void" }
 }
 
+fn Model.plan(self) -> json.Writer {
+  json.object()
+    .put("name", "Block A")
+    .put("installers", @installers)
+    .put("inspectors", @inspectors)
+    .put("components", @serials.map((key, serial) => ModelComponent { key, serial }))
+    .put("tests", @tests)
+}
+
+fn Model.summary(self) -> Text {
+  json.object()
+    .put("id", @id)
+    .put("name", "Block A")
+    .put("status", @status)
+    .put("revision", @revision)
+    .finish()
+}
+
+fn Model.get(self, path: Str) -> Reply { client(@inspectors[0]).get("/lifts/{@id}{path}") }
+
+fn is_only_page(reply: Reply, field: Str, items: [Text]) -> Bool {
+  json.equals(reply.body, json.object().raw_list(field, items).int("next", none).finish())
+}
+
 fn Model.expect_shown(self) {
+  if @is_deleted {
+    expect outcome(@get("")) == "404 not_found"
+    return
+  }
+
   var records = json.object()
   for test in @tests { records = records.int(test.key, @records.get(test.key)) }
-  fields = json.object()
+  fields = @plan()
+    .put("owner", @installers[0])
     .put("states", @states)
     .object("records", records)
     .put("status", @status)
     .put("revision", @revision)
     .put("blocking", @blocking())
-  shown = shown_lift()
-  expect has_fields(shown, fields.finish())
-  for part in Part.all {
-    expect shown.text_at("components.{Int(part)}.serial") == @serials[part.name]
-  }
+  expect has_fields(@get(""), fields.finish())
 }
 
-// Checks a reply against the first of the rule's refusals that applies, and then catches up with
-// the history.
-fn Model.check(edit self, reply: Reply, refusals: [(Bool, Str)]) {
-  word = if @status != "open" {
-    some("handed_over")
-  } else {
-    refusals.first_where(each => each.0)?.1
-  }
+// The refusal that a change gets, if any. `entitled` has those whose role allows it, and `by_rule`
+// has the rule's own refusals, in order.
+fn Model.refusal(self, by: Str, entitled: [Text], by_rule: [(Bool, Str)]) -> Text? {
+  if not @is_seen_by(by) { return "404 not_found" }
+  if not entitled.has(by) { return "403 forbidden" }
+  if @status != "open" { return "409 handed_over" }
+  "409 {try by_rule.first_where(each => each.0)?.1}"
+}
 
-  expect outcome(reply) == if word is some(refused) { "409 {refused}" } else { "201" }
+// Checks a reply, and then catches up with the history.
+fn Model.check(edit self, reply: Reply, refusal: Text?) {
+  expect outcome(reply) == (refusal else "201")
+  if refusal == "409 blocked" { expect reply.json_at("blocking") == json.encode(@blocking()) }
+  if @is_deleted { return }
 
-  history = json.parse(client("bob").get("/lifts/1/history?after={@revision}").body)
+  history = json.parse(@get("/history?after={@revision}").body)
   entries = history.at("entries").items().list()
-  expect entries.size == if word is none { 1 } else { 0 }
+  expect entries.size == if refusal is none { 1 } else { 0 }
   for entry in entries {
     expect json.equals(entry.json(), reply.body)
     @replay(entry)
@@ -110,84 +145,192 @@ fn Model.check(edit self, reply: Reply, refusals: [(Bool, Str)]) {
   @expect_shown()
 }
 
-fn Model.record(edit self, key: Str, passes: Bool) {
-  @check(record(key, if passes { "pass" } else { "fail" }), [
+fn Model.record(edit self, by: Str, key: Str, passes: Bool) {
+  refusal = @refusal(by, @installers, [
     (@states[key] is "passed" | "witnessed", "already_passed"),
     (not @test(key).after.all(each => @states[each] is "passed" | "witnessed"), "prerequisite"),
   ])
+
+  @check(record(key, if passes { "pass" } else { "fail" }, by, @id), refusal)
 }
 
-fn Model.witness(edit self, key: Str, accepts: Bool, is_stale: Bool = false) {
-  seq = (@records.get(key) else 0) + if is_stale { 1 } else { 0 }
-  @check(witness(key, seq, if accepts { "accept" } else { "reject" }), [
+fn Model.witness(edit self, by: Str, key: Str, accepts: Bool, aim: Aim = :exact) {
+  latest = @records.get(key) else 0
+  seq = aim.at(latest)
+  refusal = @refusal(by, @inspectors, [
     (@states[key] != "passed", "not_witnessable"),
-    (is_stale, "stale"),
+    (seq != latest, "stale"),
     (accepts and @test(key).after.any(each => @states[each] != "witnessed"), "prerequisite"),
   ])
+
+  @check(witness(key, seq, if accepts { "accept" } else { "reject" }, by, @id), refusal)
 }
 
+fn Model.refit(edit self, by: Str, part: Str, is_stale: Bool, new_serial: Str) {
+  old_serial = if is_stale { "other" } else { copy @serials[part] }
+  refusal =
+    @refusal(by, @installers, [(is_stale, "stale"), (old_serial == new_serial, "same_serial")])
+  @check(refit(part, old_serial, new_serial, by, @id), refusal)
+}
+
+fn Model.hand_over(edit self, by: Str, aim: Aim) {
+  revision = aim.at(@revision)
+  refusal = @refusal(by, @inspectors, [
+    (revision != @revision, "stale"),
+    (not @blocking().is_empty(), "blocked"),
+  ])
+  @check(hand_over(revision, by, @id), refusal)
+}
+
+fn Model.delete(edit self, by: Str) {
+  refusal = @refusal(by, @installers[..1], [(@revision > 0, "has_history")])
+  expect outcome(client(by).delete("/lifts/{@id}")) == (refusal else "200")
+  if refusal is none { @is_deleted = true }
+}
+
+type Person = ann | bob | cy | di | eve
+type Serial = first | second
+
+// Whether a call names the right seq or revision.
+type Aim = exact | off(is_high: Bool)
+
+fn Aim.at(self, right: Int) -> Int {
+  match self {
+    :exact => right
+    :off(is_high) => if is_high or right == 0 { right + 1 } else { right - 1 }
+  }
+}
+
+// Chooses a lift, a test or a component, counting round again if there are fewer.
+type Pick = Int where 0 <= it < 6
+
 type Call =
-  | record(Trial, Bool)
-  | witness(Trial, accepts: Bool, is_stale: Bool)
-  | refit(Part, is_stale: Bool, Serial)
-  | hand_over(is_stale: Bool)
-  // Single calls seldom get far, so these two take every test a stage further.
+  | record(Pick, passes: Bool)
+  | witness(Pick, accepts: Bool, Aim)
+  | refit(Pick, is_stale: Bool, Serial)
+  | hand_over(Aim)
+  | delete
+  // Single calls seldom get far, so the rest take every test a stage further.
   | pass_all
   | accept_all
-  | crash
+  | pass_all_and_reject(Pick)
 
-type Calls = List<Call> where it.size <= 16
-
-fn Model.make(edit self, call: Call) {
+// If no caller is given, it's someone who has the role.
+fn Model.make(edit self, call: Call, caller: Person? = none) {
+  installer: Text = caller?.name else @installers[0]
+  inspector: Text = caller?.name else @inspectors[0]
+  (tests, parts) = (@states.keys(), @serials.keys())
   match call {
-    :record(trial, passes) => @record(trial.name, passes)
-    :witness(trial, accepts, is_stale) => @witness(trial.name, accepts, is_stale)
-    :refit(part, is_stale, serial) => {
-      old_serial = if is_stale { "other" } else { copy @serials[part.name] }
-      @check(refit(part.name, old_serial, serial.name), [
-        (is_stale, "stale"),
-        (old_serial == serial.name, "same_serial"),
-      ])
-    }
-    :hand_over(is_stale) => @check(hand_over(@revision + if is_stale { 1 } else { 0 }), [
-      (is_stale, "stale"),
-      (not @blocking().is_empty(), "blocked"),
-    ])
-    :pass_all => for trial in Trial.all { @record(trial.name, true) }
-    :accept_all => for trial in Trial.all { @witness(trial.name, true) }
-    :crash => {
-      kill()
-      start([])
+    :record(pick, passes) => @record(installer, tests[pick % tests.size], passes)
+    :witness(pick, accepts, aim) => @witness(inspector, tests[pick % tests.size], accepts, aim)
+    :refit(pick, is_stale, serial) =>
+      @refit(installer, parts[pick % parts.size], is_stale, serial.name)
+    :hand_over(aim) => @hand_over(inspector, aim)
+    :delete => @delete(installer)
+    :pass_all => for key in tests { @record(installer, key, true) }
+    :accept_all => for key in tests { @witness(inspector, key, true) }
+    :pass_all_and_reject(pick) => {
+      @make(:pass_all, caller)
+      @make(:witness(pick, false, :exact), caller)
     }
   }
 }
 
-// `users` has the test that uses each part, and `links[i][j]` says whether test i is after test j.
-fn plan_tests(users: [Trial; 2], links: [[Bool; 4]; 4]) -> List<ModelTest> {
-  Trial.all.map(trial => ModelTest {
-    key: trial.name,
-    uses: Part.all.filter(part => users[Int(part)] == trial).map(part => copy part.name),
-    after: Trial.all[..Int(trial)]
-      .filter(each => links[Int(trial)][Int(each)])
-      .map(each => copy each.name),
-  })
+// Neither list is in alphabetical order, and they share a key.
+const part_keys: List<Text> = ["rope", "brake", "door"]
+const test_keys: List<Text> = ["hold", "stop", "door", "alarm", "level", "force"]
+
+// Which of the components a test uses, and which of the earlier tests it comes after.
+data Links { uses: [Bool; 3], after: [Bool; 5] }
+
+// Each person's role differs from one crew to another.
+type Crew = north | south | east
+
+data Draft { crew: Crew, last_test: Pick, links: [Links; 6] }
+
+fn chosen(keys: [Text], is_chosen: [Bool]) -> List<Text> {
+  var found = List<Text>()
+  for at, key in keys {
+    if is_chosen[at] { found.push(key) }
+  }
+
+  found
 }
 
-test "a lift is always its history, replayed on its plan" (
-  users: [Trial; 2],
-  links: [[Bool; 4]; 4],
-  calls: Calls,
+fn create(id: Int, draft: Draft) -> Model {
+  var tests = List.filled_by(draft.last_test + 1, at => ModelTest {
+    key: test_keys[at],
+    uses: chosen(part_keys, draft.links[at].uses),
+    after: chosen(test_keys[..at], draft.links[at].after),
+  })
+
+  if tests.all(test => test.uses.is_empty()) { tests[0].uses.push("brake") }
+  parts = part_keys.filter(part => tests.any(test => test.uses.has(part)))
+  team: (List<Text>, List<Text>) = match draft.crew {
+    :north => (["ann", "cy"], ["bob", "di"])
+    :south => (["bob"], ["ann"])
+    :east => (["di", "ann"], ["eve", "cy"])
+  }
+
+  lift = Model {
+    id,
+    installers: team.0,
+    inspectors: team.1,
+    tests,
+    states: Map.of(tests, test => (test.key, "pending")),
+    serials: Map.of(parts, part => (part, "original {part}")),
+  }
+
+  expect client(lift.installers[0]).post("/lifts", lift.plan().finish()).int_at("id") == id
+  lift
+}
+
+type Calls = List<Call> where it.size <= 16
+type Step = calls(Pick, Calls) | call_as(Person, Pick, Call) | create(Draft) | crash
+type Steps = List<Step> where it.size <= 8
+
+// A call on one lift has to leave the others alone, and each person lists only their own.
+fn expect_all_shown(lifts: [Model]) {
+  for lift in lifts { lift.expect_shown() }
+  for person in Person.all {
+    listed = lifts.filter(lift => lift.is_seen_by(person.name)).map(lift => lift.summary())
+    expect is_only_page(client(person.name).get("/lifts"), "lifts", listed)
+  }
+}
+
+test "each lift is always its own history, replayed on its plan" (
+  drafts: [Draft; 2],
+  steps: Steps,
 ) {
   set_time_limit(120s)
   with_server(() => {
-    tests = plan_tests(users, links)
-    expect client("ann").post("/lifts", plan_with("tests", json.encode(tests))).status() == 201
+    var lifts: List<Model> = [create(1, drafts[0]), create(2, drafts[1])]
+    for step in steps {
+      match step {
+        :calls(pick, calls) => for call in calls { lifts[pick % lifts.size].make(call) }
+        :call_as(person, pick, call) => lifts[pick % lifts.size].make(call, person)
+        :create(draft) => lifts.push(create(lifts.size + 1, draft))
+        :crash => {
+          kill()
+          start([])
+        }
+      }
 
-    var model = Model { tests, states: Map.of(tests, test => (test.key, "pending")) }
-    for call in calls { model.make(call) }
+      expect_all_shown(lifts)
+    }
 
-    // Whatever came before, the lift can still be finished.
-    for call in [Call.pass_all, :accept_all, :hand_over(false)] { model.make(call) }
-    expect model.status == "handed_over"
+    // Whatever came before, each lift can still be finished, and no entry has changed.
+    for edit lift in lifts {
+      if lift.is_deleted { continue }
+      for call in [Call.pass_all, :accept_all, :hand_over(:exact)] { lift.make(call) }
+      expect lift.status == "handed_over"
+      expect is_only_page(
+        lift.get("/history?after={max(lift.revision - 100, 0)}"),
+        "entries",
+        lift.entries.last_items(100),
+      )
+    }
+
+    expect_all_shown(lifts)
   })
 }
