@@ -44,9 +44,27 @@ spec fn locates(found: [Size], keys: [Key], known: [Key]) -> Bool {
     and every i in 0..found.size { found[i] < known.size and known[found[i]] == keys[i] }
 }
 
+// R3 and R4.
+spec fn is_valid(components: [Key], drafts: [DraftTest]) -> Bool {
+  are_distinct(components)
+    and are_distinct(drafts.map(draft => draft.key))
+    and (every key in components {
+      any draft in drafts { draft.uses.has(key) }
+    })
+    and every at, draft in drafts {
+      are_distinct(draft.uses)
+        and are_distinct(draft.after)
+        and (every key in draft.uses { components.has(key) })
+        and every key in draft.after {
+          any earlier in 0..at { drafts[earlier].key == key }
+        }
+    }
+}
+
 // Returns none if the plan breaks R3 or R4.
 pub fn Plan.of(take components: List<Key>, drafts: [DraftTest]) -> Plan? {
   require components.size <= max_components and drafts.size <= max_tests
+  claim (result is not none) == is_valid(old components, drafts)
 
   // The plan is the one that was written: no key is dropped, added or mistaken for another.
   claim if result is some(plan) {
@@ -65,13 +83,20 @@ pub fn Plan.of(take components: List<Key>, drafts: [DraftTest]) -> Plan? {
   var tests = List<Test>()
   for at, draft in drafts {
     invariant tests.size == at
+    invariant every i in 0..at { locates(tests[i].uses, drafts[i].uses, components) }
 
     used = try positions(draft.uses, components)
     after = try positions(draft.after, keys[..at])
     tests.push(Test { key: draft.key, uses: used, after })
   }
 
+  prove every at, test in tests {
+    every used, key in components { test.uses.has(used) == drafts[at].uses.has(key) }
+  }
+
   for used in 0..components.size {
+    prove tests.any(test => test.uses.has(used))
+      == any draft in drafts { draft.uses.has(components[used]) }
     if not tests.any(test => test.uses.has(used)) { return none }
   }
 
@@ -90,6 +115,7 @@ fn has_repeat(keys: [Key]) -> Bool {
 
 // Returns where each key is in `known`, or none if one is repeated or isn't there.
 fn positions(keys: [Key], known: [Key]) -> List<Size>? {
+  claim (result is not none) == (are_distinct(keys) and every key in keys { known.has(key) })
   claim if result is some(found) { locates(found, keys, known) }
 
   if has_repeat(keys) { return none }
