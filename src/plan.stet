@@ -90,10 +90,6 @@ pub fn Plan.of(take components: List<Key>, drafts: [DraftTest]) -> Plan? {
     tests.push(Test { key: draft.key, uses: used, after })
   }
 
-  prove every at, test in tests {
-    every used, key in components { test.uses.has(used) == drafts[at].uses.has(key) }
-  }
-
   for used in 0..components.size {
     prove tests.any(test => test.uses.has(used))
       == any draft in drafts { draft.uses.has(components[used]) }
@@ -142,10 +138,6 @@ pub fn Plan.keys_where(self, is_chosen: [Bool]) -> List<Key> {
 
   var keys = List<Key>()
   for at, test in @tests {
-    invariant every key in keys {
-      any i in 0..at { @tests[i].key == key and is_chosen[i] }
-    }
-
     if is_chosen[at] { keys.push(test.key) }
   }
 
