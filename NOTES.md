@@ -1,6 +1,10 @@
 # Notes
 
 ## Open questions
+- R2 says that to an outsider a lift doesn't exist, but R5 counts ids across the service. So anyone
+  who creates a lift learns how many were created before it, and a `limit` can tell them that the
+  service holds 50,000. Is that acceptable? Both follow SPEC.md, and neither tells whose a lift is or
+  what it holds.
 - Which address should the service listen on? SPEC.md names only a port, and allows no other
   variable. It listens on 127.0.0.1, since its tokens travel in plain HTTP. Other machines reach it
   through a proxy.
@@ -16,7 +20,8 @@
 3. An inspector's acceptance counts only for the run that they named, and only once that test's
    prerequisites are witnessed.
 4. Nobody witnesses their own work.
-5. Only a lift's members can see it, or learn that it exists.
+5. Only a lift's members can see it, or learn that it exists, beyond what ids and the cap on lifts
+   give away (see the first question).
 6. The history tells the whole story: each change adds one entry, no entry is ever altered, and a
    refused call changes nothing.
 7. A change that was answered is never lost, and none is ever half saved.

@@ -25,7 +25,9 @@ and hands the lift over:
 
 ## What's proved
 
-These are about the functions that decide, for every plan and every lift.
+### The functions that decide
+
+These hold for every plan and every lift.
 
 - A test depends on a component exactly when a chain of prerequisites leads from it to a test that
   uses the component. Dependents are listed once each, in plan order (P1, `voiding.dependents`).
@@ -36,27 +38,66 @@ These are about the functions that decide, for every plan and every lift.
 - A record, witness, replacement or handover succeeds exactly when the roles, R7 to R13 and the cap
   on entries allow. A success raises the revision by one, and a refusal changes nothing. If witnessed
   tests had only witnessed prerequisites, they still do (P4, `Lift.step`).
-- A success leaves each test in the state that the rules give, and reports just those that became
-  void. No step changes a lift that was handed over.
+- A success leaves the status, each serial, each test's state and each latest record as the rules
+  give them, and changes nothing else but the revision. It reports just the tests that became void,
+  in plan order. No step changes a lift that was handed over.
 - Once a serial changes, each test that uses that component is void or pending, so at least one test
   blocks the handover.
 - Only an inspector, who isn't one of the lift's installers, can make a test witnessed, and only by
   naming the record that the lift holds as that test's latest.
-- A plan that's accepted has the components, tests and references that were given, and no cycle.
-- Looking a lift up by its id succeeds only for a member.
+- A team or a plan is accepted exactly when R1, R3 and R4 allow, and is then the one that was given.
+- A new lift is open, at revision 0, with every test pending and unrecorded. A lift's `blocking` has
+  just its tests that aren't witnessed, in plan order.
 
-## What's checked on every change
+### The stored data
 
-The store refuses to save a change that reuses an id, alters or removes an entry, changes a lift
-without adding its next entry, or deletes a lift that has a history.
+`State.append` saves an action exactly when the rules allow it. It saves the entry that was asked for
+and the lift that follows from it, and touches no other row. A deletion succeeds exactly when R14
+allows. A refused append, creation or deletion changes nothing.
+
+No route can break the following rules. The store also checks them before it saves each change.
+
+- Each change to a lift is the one that its next entry tells of, and one that the entry's author was
+  allowed to make. No entry is added without its change.
+- An entry has the real caller and time, and is never changed or removed.
+- A lift that was handed over is never changed or deleted.
+- A new lift is untouched and has an id that was never used. Only its owner deletes a lift.
+
+These hold after any sequence of calls on a store that began empty:
+
+- A handed-over lift has every test witnessed. For each witnessed test, the history has an
+  installer's record of a pass, an acceptance of that very run by an inspector who is no installer,
+  and no replacement since that run of a component that the test depends on.
+- A lift's entries are numbered from 1 to its revision with no gap, and a lift that has any is never
+  deleted.
+
+### What an outsider is told
+
+If someone who isn't a member reads, changes or deletes a lift, or reads its history, they get one
+fixed `not_found` and nothing changes, whether or not it exists (`outsider_learns_nothing`).
+
+### Where the proofs stop
+
+- They take the server library and its store on trust. Apart from `Lift.step`, which can't panic,
+  they're about calls that don't panic.
+- They begin after a request is read, and don't say that a reply's JSON is right.
+- The proof about outsiders covers the functions in src/replies.stet that take a lift's id. It trusts
+  each handler to pass the real caller, and to call them before judging a body. It leaves out
+  `GET /lifts`, replies about the caller's own lifts, and timing. A new lift's id does tell how many
+  came before it (see NOTES.md).
+
+## What's only checked at run time
+
+The store refuses to save a new lift whose owner isn't the caller.
 
 ## What's only tested
 
-- Reading requests and writing replies, which word a refusal gets, and which teams and plans are
-  refused.
-- That `GET /lifts` has only the caller's lifts, paging, deletion and the caps on lifts.
-- That a lift, with its serials and latest records, equals its replayed history (P5), on generated
-  plans and calls against a separate model.
+- Reading requests and writing replies, and which word a member's refusal gets.
+- That `GET /lifts` has only the caller's lifts, paging, and the caps on lifts.
+- That the whole server sends an outsider the same bytes with and without a hidden lift, on every
+  route, apart from a new lift's id.
+- That each lift, as it's shown, equals its replayed history (P5). Generated callers act on several
+  lifts, of up to six tests that share up to three components, against a separate model.
 - That changes survive kills, power losses and disk faults whole (P6), and that simultaneous calls
   act one at a time (P7), in simulation.
 - The largest plan, a full history and 50,000 lifts, on the built program, by the scripts in test/.
@@ -64,5 +105,6 @@ without adding its next entry, or deletes a lift that has a history.
 ## Where things are
 
 In src/, `team`, `plan`, `voiding`, `entries` and `lift` are the rules, and `promises` restates them
-for the proofs. `state` is what's saved. `routes`, `bodies`, `paging`, `views` and `failures` are the
-HTTP side, and `refusals` lists the error words.
+for the proofs. `state` is what's saved, `rules` says how that may change, and `invariants` what's
+always true of it. `routes`, `replies`, `bodies`, `paging`, `views` and `failures` are the HTTP side,
+`refusals` lists the error words, and `privacy` is the proof about outsiders.
