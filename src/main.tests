@@ -42,3 +42,10 @@ test "an unknown path outranks a wrong method, which outranks a large body" {
     expect outcome(ann.post("/lifts", usual_plan.pad_end(1_048_576))) == "201"
   })
 }
+
+test "a known token is enough, even with a cookie and another site's origin" {
+  with_server(() => {
+    ann = client("ann").with_header("origin", "https://tools.example").with_header("cookie", "a=b")
+    expect outcome(ann.post("/lifts", usual_plan, :text)) == "201"
+  })
+}
