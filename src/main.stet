@@ -6,6 +6,7 @@ import system
 import server/auth
 import server/config
 import server/http
+import server/origins
 import server/saved_state
 import server/saved_state_disk
 import ./failures
@@ -20,7 +21,10 @@ fn main() {
   system.private_file_modes()  // so that this machine's other users can't read what it saves
   port = settings.port("PORT") else 8080
   tokens = config.tokens_from_env("TOKENS")
-  http_config = http.Config { max_body }
+
+  // Every call needs a bearer token, which a browser never adds by itself. So another site's page
+  // can do nothing here, and the library's checks for one would only refuse real callers.
+  http_config = http.Config { max_body, cross_site_writes: origins.allow_cross_site_writes() }
 
   // Check the settings first, since opening the data may upgrade it, and that can't be undone.
   http_config.validate(host)
