@@ -49,3 +49,10 @@ test "a known token is enough, even with a cookie and another site's origin" {
     expect outcome(ann.post("/lifts", usual_plan, :text)) == "201"
   })
 }
+
+test "a stranger gets 401 through a proxy that passes on a name and a port" {
+  with_server(() => {
+    stranger = anonymous().with_header("host", "lifts.example:8443")
+    expect outcome(stranger.get("/lifts")) == "401 unauthorized"
+  })
+}
