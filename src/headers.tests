@@ -1,6 +1,6 @@
 // SPEC.md gives a meaning to one header, `authorization`. So whatever else a browser or a proxy
 // adds, a member gets the usual replies and a stranger gets 401.
-import server/scenarios { TestClient }
+import server/scenarios
 import ./clients { client, outcome, usual_plan, with_server }
 
 with scenarios
@@ -29,8 +29,9 @@ const calls: List<(Str, Str, Str, Str, Str)> = [
 test "only the token says who may call" {
   set_time_limit(120s)
 
-  // An empty value leaves its header out.
+  // An empty value leaves a header out.
   headers = [
+    ("host", each("127.0.0.1:8090", "lifts.example", "lifts.example:8443")),
     ("origin", each("", "https://tools.example", "null")),
     ("sec-fetch-site", each("", "same-site", "cross-site")),
     ("cookie", each("", "session=1")),
