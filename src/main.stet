@@ -24,7 +24,11 @@ fn main() {
 
   // Every call needs a bearer token, which a browser never adds by itself. So another site's page
   // can do nothing here, and the library's checks for one would only refuse real callers.
-  http_config = http.Config { max_body, cross_site_writes: origins.allow_cross_site_writes() }
+  http_config = http.Config {
+    max_body,
+    any_host: http.any_host(),
+    cross_site_writes: origins.allow_cross_site_writes(),
+  }
 
   // Check the settings first, since opening the data may upgrade it, and that can't be undone.
   http_config.validate(host)
