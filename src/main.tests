@@ -1,6 +1,6 @@
 // The refusals that come before any handler.
 import server/scenarios { anonymous }
-import ./clients { client, outcome, token_of, usual_plan, with_server }
+import ./clients { add_lift, client, outcome, token_of, usual_plan, with_server }
 
 with scenarios
 
@@ -54,5 +54,18 @@ test "a stranger gets 401 through a proxy that passes on a name and a port" {
   with_server(() => {
     stranger = anonymous().with_header("host", "lifts.example:8443")
     expect outcome(stranger.get("/lifts")) == "401 unauthorized"
+  })
+}
+
+test "an id or a key that can't be decoded names nothing, and a large body outranks that" {
+  with_server(() => {
+    add_lift()
+    (ann, large) = (client("ann"), " ".repeat(1_048_577))
+    for odd in ["%ff", "%zz", "%00", "1%2F", ".", ".."] {
+      for path in ["/lifts/{odd}/tests/hold/records", "/lifts/1/tests/{odd}/records"] {
+        expect outcome(ann.post(path, `{"result":"pass"}`)) == "404 not_found"
+        expect outcome(ann.post(path, large)) == "413 too_large"
+      }
+    }
   })
 }
