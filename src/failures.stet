@@ -12,6 +12,7 @@ pub SpecOrder is http.Order<Text> {
   fn answer(self, edit arrived: http.Arrived<Text>, steps: http.OrderSteps<Text>) -> http.Response {
     if arrived.caller() is none { fail Refusal.unauthorized.error() }
     route = arrived.require_route()
+    arrived.blank_unreadable()  // so that 413 also outranks an id or a key that can't be decoded
     arrived.run(steps, route)
   }
 }
