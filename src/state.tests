@@ -147,3 +147,26 @@ test "lifts are capped for each owner and in all, and a deleted one doesn't coun
   state.delete_lift("ann", 1)
   expect state.add_lift(new_lift("ann"), caps) == 4
 }
+
+// Has lift 1 pass its test, and hands it over. That takes three entries.
+fn State.finish_lift(edit self) {
+  revision = @lift_for("ann", 1).revision
+  @act("ann", passed_run)
+  @act("bob", :witness(Witness { test: "hold", record: revision + 1, verdict: :accept }))
+  @act("bob", :handover(Handover { revision: revision + 2 }))
+}
+
+test "a lift that was handed over still counts toward both caps" {
+  var state = state_with_an_entry()
+  state.finish_lift()
+  expect state.add_lift(new_lift("ann"), Caps { per_owner: 1 }) fails e and e.code == "limit"
+  expect state.add_lift(new_lift("cy"), Caps { in_all: 1 }) fails e and e.code == "limit"
+}
+
+test "a handover can be the last entry that fits, and `handed_over` then outranks `limit`" {
+  var state = state_with_an_entry()
+  for _ in 1..4_997 { state.act("ann", failed_run) }
+  state.finish_lift()
+  expect state.lift_for("ann", 1).revision == 5_000
+  expect state.append(1, "ann", Moment.epoch(), "", new_brake("B2")) is :refused(:handed_over)
+}
