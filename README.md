@@ -61,7 +61,8 @@ No route can break the following rules. The store also checks them before it sav
   allowed to make. No entry is added without its change.
 - An entry has the real caller and time, and is never changed or removed.
 - A lift that was handed over is never changed or deleted.
-- A new lift is untouched and has an id that was never used. Only its owner deletes a lift.
+- A new lift is untouched, is owned by its caller and has an id that was never used. Only its owner
+  deletes a lift.
 
 These hold after any sequence of calls on a store that began empty:
 
@@ -85,10 +86,6 @@ fixed `not_found` and nothing changes, whether or not it exists (`outsider_learn
   each handler to pass the real caller, and to call them before judging a body. It leaves out
   `GET /lifts`, replies about the caller's own lifts, and timing. A new lift's id does tell how many
   came before it (see NOTES.md).
-
-## What's only checked at run time
-
-The store refuses to save a new lift whose owner isn't the caller.
 
 ## What's only tested
 

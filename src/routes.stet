@@ -37,13 +37,14 @@ fn lift_id(written: Str) -> Int {
 fn create(caller: SignedIn<Text>, request: Request, body: Body) -> Response {
   new = bodies.new_lift(body.bytes)
   callers = settings.Given<Callers>.get()
-  team = Team.of(caller.id, new.installers, new.inspectors, callers.names)
-    else fail Refusal.bad_team.error()
 
-  plan = Plan.of(new.components.map(component => component.key), new.tests)
-    else fail Refusal.bad_plan.error()
+  // A large plan is checked outside the change, so that no writer waits for it.
+  checked_plan = Plan.of(new.components.map(component => component.key), new.tests)
+  database.write(request, caller, (state, tx) => {
+    team = Team.of(tx.user_id, new.installers, new.inspectors, callers.names)
+      else fail Refusal.bad_team.error()
 
-  database.write(request, caller, (state, _) => {
+    plan = checked_plan else fail Refusal.bad_plan.error()
     lift = Lift(new.name, team, plan, new.components.map(component => component.serial))
     http.json(201, views.lift(state.add_lift(lift), lift))
   })

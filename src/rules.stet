@@ -66,9 +66,9 @@ pub State is saved_state.Stored {
     kept_owner = tx.keeps_rule("only its owner deletes a lift", is_by_owner)
     proved require kept_owner
 
-    // A team is made before its change begins, where a proof can't tell who the caller is.
     is_own = lifts.all_new_values(before.lifts, lift => lift.team.owner, name => name == tx.user_id)
-    tx.guard_rule("its creator owns a new lift", is_own)
+    kept_own = tx.keeps_rule("its creator owns a new lift", is_own)
+    proved require kept_own
 
     keeps_history = lifts.all_changes(before.lifts, (id, _, new_lift) => {
       new_lift is not none or history.count_under(id) == 0
