@@ -5,6 +5,15 @@
   who creates a lift learns how many were created before it, and a `limit` can tell them that the
   service holds 50,000. Is that acceptable? Both follow SPEC.md, and neither tells whose a lift is or
   what it holds.
+- Does R2 cover timing? An outsider's 404 is slower for a lift that exists, by about half a
+  millisecond for the largest plan, which hints at its size and at whether it was deleted. The
+  alternative is to keep each lift's members in a table of their own, and look there first.
+- Half a surrogate pair, such as `"\ud800"`, fits RFC 8259's grammar but has no UTF-8 form. Should
+  it refuse a whole body? It's `bad_json` anywhere, even in an unknown field. The alternative is to
+  ignore it there, and give `invalid_field` in a field that's read.
+- Should the service refuse to start if a token in TOKENS isn't 16 or more letters, digits and
+  hyphens? It starts, logs a warning about a short one, and accepts it, so `ann:x` lets in anyone who
+  guesses `x`.
 - Which address should the service listen on? SPEC.md names only a port, and allows no other
   variable. It listens on 127.0.0.1, since its tokens travel in plain HTTP. Other machines reach it
   through a proxy.
@@ -13,6 +22,9 @@
 - SPEC.md allows only three variables, but the server library also reads its own optional ones, such
   as HOSTS, STET_MEMORY and BACKUP_SENT, which names a folder that it then reads. Is that acceptable?
   They are left as they are, and none has to be set.
+- The server library has two refusals that SPEC.md's table lacks. A path of over 4,096 bytes gets
+  414, even ahead of 401, and a `stet-owner` header that names someone else gets 412. Is that
+  acceptable? The limit on a path could be raised, but not removed.
 
 ## Rules that must always hold
 1. A lift is never handed over until every test is witnessed, and nothing changes it afterward.
@@ -34,8 +46,9 @@
   `uses` or `after` is `invalid_field`.
 - An `idempotency-key` header is ignored, so a repeated call runs again.
 - A GET route also answers HEAD.
-- A failure that SPEC.md doesn't list keeps its HTTP status, such as 507 for a full disk or 414 for a
-  path of over 4,096 bytes. Its word is the server library's if there is one, and otherwise
-  `server_error` or `bad_request`.
+- Any host name is served, unless HOSTS lists some. Cookies and `origin` play no part in who may
+  call, and no CORS headers are sent.
+- A failure that SPEC.md doesn't list keeps its HTTP status, such as 507 for a full disk. Its word
+  is the server library's if there is one, and otherwise `server_error` or `bad_request`.
 - PORT defaults to 8080, and DATA to `data`. The service doesn't start without TOKENS, or if a token
-  is listed twice. It doesn't check a token's form, and only logs a warning about a short one.
+  is listed twice. A name in TOKENS ends at its first colon, and may have several tokens.

@@ -85,11 +85,13 @@ fixed `not_found` and nothing changes, whether or not it exists (`outsider_learn
 - The proof about outsiders covers the functions in src/replies.stet that take a lift's id. It trusts
   each handler to pass the real caller, and to call them before judging a body. It leaves out
   `GET /lifts`, replies about the caller's own lifts, and timing. A new lift's id does tell how many
-  came before it (see NOTES.md).
+  came before it, and a 404 does take longer for a lift that exists (see NOTES.md).
 
 ## What's only tested
 
-- Reading requests and writing replies, and which word a member's refusal gets.
+- Reading requests and writing replies, and which word a member's refusal gets. That includes that
+  names, serials and notes come back exactly as they were sent.
+- That a call needs a known token, and that a host name, a cookie or an origin makes no difference.
 - That `GET /lifts` has only the caller's lifts, paging, and the caps on lifts.
 - That the whole server sends an outsider the same bytes with and without a hidden lift, on every
   route, apart from a new lift's id.
