@@ -1,6 +1,11 @@
 # Notes
 
 ## Open questions
+- A write with a good token can get 401 if it also has a cookie and says that it's from another
+  site's page, by `origin` or `sec-fetch-site`. That's against SPEC.md, and comes from the server
+  library's check for forged requests. May the service use the module server/origins, which this kit
+  leaves out? Setting `cross_site_writes: origins.allow_cross_site_writes()` in its `http.Config`
+  would mend it. Until then, such a client or the proxy has to drop the cookie.
 - R2 says that to an outsider a lift doesn't exist, but R5 counts ids across the service. So anyone
   who creates a lift learns how many were created before it, and a `limit` can tell them that the
   service holds 50,000. Is that acceptable? Both follow SPEC.md, and neither tells whose a lift is or
@@ -22,7 +27,7 @@
 - SPEC.md allows only three variables, but the server library also reads its own optional ones, such
   as HOSTS, STET_MEMORY and BACKUP_SENT, which names a folder that it then reads. Is that acceptable?
   They are left as they are, and none has to be set.
-- The server library has two refusals that SPEC.md's table lacks. A path of over 4,096 bytes gets
+- The server library has two more refusals that SPEC.md's table lacks. A path of over 4,096 bytes gets
   414, even ahead of 401, and a `stet-owner` header that names someone else gets 412. Is that
   acceptable? The limit on a path could be raised, but not removed.
 
@@ -33,7 +38,7 @@
    prerequisites are witnessed.
 4. Nobody witnesses their own work.
 5. Only a lift's members can see it, or learn that it exists, beyond what ids and the cap on lifts
-   give away (see the first question).
+   give away (see the question about R5).
 6. The history tells the whole story: each change adds one entry, no entry is ever altered, and a
    refused call changes nothing.
 7. A change that was answered is never lost, and none is ever half saved.
@@ -46,8 +51,7 @@
   `uses` or `after` is `invalid_field`.
 - An `idempotency-key` header is ignored, so a repeated call runs again.
 - A GET route also answers HEAD.
-- Any host name is served, unless HOSTS lists some. Cookies and `origin` play no part in who may
-  call, and no CORS headers are sent.
+- Any host name is served, unless HOSTS lists some. No CORS headers are sent.
 - A failure that SPEC.md doesn't list keeps its HTTP status, such as 507 for a full disk. Its word
   is the server library's if there is one, and otherwise `server_error` or `bad_request`.
 - PORT defaults to 8080, and DATA to `data`. The service doesn't start without TOKENS, or if a token

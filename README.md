@@ -91,7 +91,8 @@ fixed `not_found` and nothing changes, whether or not it exists (`outsider_learn
 
 - Reading requests and writing replies, and which word a member's refusal gets. That includes that
   names, serials and notes come back exactly as they were sent.
-- That a call needs a known token, and that a host name, a cookie or an origin makes no difference.
+- That a call needs a known token, and that a host name, a cookie or an origin makes no difference,
+  except to a write that has both a cookie and another site's origin (see NOTES.md).
 - That `GET /lifts` has only the caller's lifts, paging, and the caps on lifts.
 - That the whole server sends an outsider the same bytes with and without a hidden lift, on every
   route, apart from a new lift's id.

@@ -1,5 +1,5 @@
 // SPEC.md gives a meaning to one header, `authorization`. So whatever else a browser or a proxy
-// adds, a member gets the usual replies and a stranger gets 401.
+// adds, a member gets the usual replies and a stranger gets 401. NOTES.md has the one exception.
 import server/scenarios
 import ./clients { client, outcome, usual_plan, with_server }
 
@@ -30,10 +30,12 @@ test "only the token says who may call" {
   set_time_limit(120s)
 
   // An empty value leaves a header out.
+  origin = each("", "https://tools.example", "null")
+  site = each("", "same-site", "cross-site")
   headers = [
     ("host", each("127.0.0.1:8090", "lifts.example", "lifts.example:8443")),
-    ("origin", each("", "https://tools.example", "null")),
-    ("sec-fetch-site", each("", "same-site", "cross-site")),
+    ("origin", origin),
+    ("sec-fetch-site", site),
     ("cookie", each("", "session=1")),
     ("content-type", each("application/json", "text/plain")),
   ]
@@ -42,7 +44,11 @@ test "only the token says who may call" {
     for (name, method, path, body, expected) in calls {
       var sender = client(name)
       for (header, value) in headers { sender = sender.with_header(header, value) }
-      expect outcome(sender.call(method, path, body)) == expected
+
+      // A write from another site's page is only served without a cookie (src/main.tests).
+      is_exception = method != "GET" and (origin != "" or site != "")
+      member = if is_exception { sender.with_header("cookie", "") } else { sender }
+      expect outcome(member.call(method, path, body)) == expected
 
       for token in ["", "Bearer [REDACTED]"] {
         stranger = sender.with_header("authorization", token)

@@ -6,7 +6,6 @@ import system
 import server/auth
 import server/config
 import server/http
-import server/origins
 import server/saved_state
 import server/saved_state_disk
 import ./failures
@@ -22,13 +21,8 @@ fn main() {
   port = settings.port("PORT") else 8080
   tokens = config.tokens_from_env("TOKENS")
 
-  // Every call needs a bearer token, which a browser never adds by itself. So another site's page
-  // can do nothing here, and the library's checks for one would only refuse real callers.
-  http_config = http.Config {
-    max_body,
-    any_host: http.any_host(),
-    cross_site_writes: origins.allow_cross_site_writes(),
-  }
+  // Every call needs a bearer token, so a page that points its own name here can read nothing.
+  http_config = http.Config { max_body, any_host: http.any_host() }
 
   // Check the settings first, since opening the data may upgrade it, and that can't be undone.
   http_config.validate(host)

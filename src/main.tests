@@ -43,10 +43,12 @@ test "an unknown path outranks a wrong method, which outranks a large body" {
   })
 }
 
-test "a known token is enough, even with a cookie and another site's origin" {
+// SPEC.md wants 201 here. See the first question in NOTES.md.
+test "a write with a cookie and another site's origin is refused, and changes nothing" {
   with_server(() => {
     ann = client("ann").with_header("origin", "https://tools.example").with_header("cookie", "a=b")
-    expect outcome(ann.post("/lifts", usual_plan, :text)) == "201"
+    expect outcome(ann.post("/lifts", usual_plan, :text)) == "401 unauthorized"
+    expect ann.get("/lifts").int_at("lifts.size") == 0
   })
 }
 
