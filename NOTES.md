@@ -16,9 +16,6 @@
 - Half a surrogate pair, such as `"\ud800"`, fits RFC 8259's grammar but has no UTF-8 form. Should
   it refuse a whole body? It's `bad_json` anywhere, even in an unknown field. The alternative is to
   ignore it there, and give `invalid_field` in a field that's read.
-- Should the service refuse to start if a token in TOKENS isn't 16 or more letters, digits and
-  hyphens? It starts, logs a warning about a short one, and accepts it, so `ann:x` lets in anyone who
-  guesses `x`.
 - Which address should the service listen on? SPEC.md names only a port, and allows no other
   variable. It listens on 127.0.0.1, since its tokens travel in plain HTTP. Other machines reach it
   through a proxy.
@@ -42,6 +39,7 @@
 6. The history tells the whole story: each change adds one entry, no entry is ever altered, and a
    refused call changes nothing.
 7. A change that was answered is never lost, and none is ever half saved.
+8. The service never runs with a token that isn't of the form that SPEC.md gives.
 
 ## Other rules that a user would notice
 - If a JSON object repeats a name, the last value counts.
@@ -56,3 +54,4 @@
   is the server library's if there is one, and otherwise `server_error` or `bad_request`.
 - PORT defaults to 8080, and DATA to `data`. The service doesn't start without TOKENS, or if a token
   is listed twice. A name in TOKENS ends at its first colon, and may have several tokens.
+- TOKENS may also be a JSON object from each token to its name. Its tokens need the same form.

@@ -10,6 +10,9 @@ until those are repeated and witnessed again. [SPEC.md](SPEC.md) has the API, an
     stet build
     PORT=8080 DATA=data TOKENS=ann:[REDACTED],bob:[REDACTED] tmp/main
 
+Each token has to be 16 or more characters from `A-Z`, `a-z`, `0-9` and `-`, or the service exits
+with status 2. It checks only that form, so make your tokens at random.
+
 It listens on 127.0.0.1. In another shell, ann creates a lift and records a test, and bob accepts it
 and hands the lift over:
 
@@ -91,6 +94,8 @@ fixed `not_found` and nothing changes, whether or not it exists (`outsider_learn
 
 - Reading requests and writing replies, and which word a member's refusal gets. That includes that
   names, serials and notes come back exactly as they were sent.
+- That the service starts only if every token has the right form, and that a refusal leaves DATA
+  alone and quotes nothing from TOKENS.
 - That a call needs a known token, and that a host name, a cookie or an origin makes no difference,
   except to a write that has both a cookie and another site's origin (see NOTES.md).
 - That `GET /lifts` has only the caller's lifts, paging, and the caps on lifts.
@@ -107,4 +112,4 @@ fixed `not_found` and nothing changes, whether or not it exists (`outsider_learn
 In src/, `team`, `plan`, `voiding`, `entries` and `lift` are the rules, and `promises` restates them
 for the proofs. `state` is what's saved, `rules` says how that may change, and `invariants` what's
 always true of it. `routes`, `replies`, `bodies`, `paging`, `views` and `failures` are the HTTP side,
-`refusals` lists the error words, and `privacy` is the proof about outsiders.
+`refusals` lists the error words, and `privacy` is the proof about outsiders. `tokens` reads TOKENS.

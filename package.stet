@@ -8,3 +8,5 @@ limits src/main.stet
   may edit ($DATA or data)
   // Every change has to be proved to keep the rules in src/rules.stet.
   nobody may use saved_state.Tx.skip_proof
+  // TOKENS is read in the one module that checks the form of its tokens.
+  only src/tokens may use config.tokens_from_env, settings.Secret.expose

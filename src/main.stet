@@ -12,6 +12,7 @@ import ./failures
 import ./privacy  // so that its proof is part of the program
 import ./routes
 import ./state { database }
+import ./tokens
 
 const host = "127.0.0.1"
 const max_body = 1_048_576
@@ -19,7 +20,7 @@ const max_body = 1_048_576
 fn main() {
   system.private_file_modes()  // so that this machine's other users can't read what it saves
   port = settings.port("PORT") else 8080
-  tokens = config.tokens_from_env("TOKENS")
+  known_tokens = tokens.from_env()
 
   // Every call needs a bearer token, so a page that points its own name here can read nothing.
   http_config = http.Config { max_body, any_host: http.any_host() }
@@ -29,7 +30,7 @@ fn main() {
 
   // The API has no idempotency keys, so a call that happens to repeat one still has to run.
   options = saved_state.Options { idempotency_key_ttl: 0s }
-  callers = routes.Callers { names: tokens.names() }
+  callers = routes.Callers { names: known_tokens.names() }
   with saved_state.Store = saved_state_disk.open(database, options),
       settings.Given = settings.give(callers) {
     cores.each(config.core_count(port), _ => {
@@ -37,7 +38,7 @@ fn main() {
         host,
         port,
         http_config,
-        request => auth.by_token(request.bearer(), tokens),
+        request => auth.by_token(request.bearer(), known_tokens),
         failures.respond,
         routes.add,
         store: database.upkeep(),
