@@ -1,11 +1,6 @@
 # Notes
 
 ## Open questions
-- A write with a good token can get 401 if it also has a cookie and says that it's from another
-  site's page, by `origin` or `sec-fetch-site`. That's against SPEC.md, and comes from the server
-  library's check for forged requests. May the service use the module server/origins, which this kit
-  leaves out? Setting `cross_site_writes: origins.allow_cross_site_writes()` in its `http.Config`
-  would mend it. Until then, such a client or the proxy has to drop the cookie.
 - R2 says that to an outsider a lift doesn't exist, but R5 counts ids across the service. So anyone
   who creates a lift learns how many were created before it, and a `limit` can tell them that the
   service holds 50,000. Is that acceptable? Both follow SPEC.md, and neither tells whose a lift is or
@@ -40,6 +35,7 @@
    refused call changes nothing.
 7. A change that was answered is never lost, and none is ever half saved.
 8. The service never runs with a token that isn't of the form that SPEC.md gives.
+9. Apart from SPEC.md's forgeable POST, a cookie or an origin never changes who is let in.
 
 ## Other rules that a user would notice
 - If a JSON object repeats a name, the last value counts.
@@ -49,6 +45,9 @@
   `uses` or `after` is `invalid_field`.
 - An `idempotency-key` header is ignored, so a repeated call runs again.
 - A GET route also answers HEAD.
+- If a POST has `sec-fetch-site`, that alone says where it's from, and only `same-origin` and `none`
+  are the service's own. Otherwise its `origin` is another's unless it names the call's host and
+  port, or a name in HOSTS.
 - Any host name is served, unless HOSTS lists some. No CORS headers are sent.
 - A failure that SPEC.md doesn't list keeps its HTTP status, such as 507 for a full disk. Its word
   is the server library's if there is one, and otherwise `server_error` or `bad_request`.

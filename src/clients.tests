@@ -40,6 +40,12 @@ pub const usual_plan = """
     \{"key":"force","uses":["door"],"after":[]}]}
   """
 
+// A plan with one test, and only ann and bob as its members.
+pub const small_plan = """
+  \{"name":"Block B","installers":["ann"],"inspectors":["bob"],
+  "components":[\{"key":"brake","serial":"B1"}],"tests":[\{"key":"hold","uses":["brake"]}]}
+  """
+
 // The usual plan, with one field's JSON replaced.
 pub fn plan_with(field: Str, value: Str) -> Text {
   var plan = json.parse(usual_plan).tree()

@@ -43,8 +43,7 @@ test "an unknown path outranks a wrong method, which outranks a large body" {
   })
 }
 
-// SPEC.md wants 201 here. See the first question in NOTES.md.
-test "a write with a cookie and another site's origin is refused, and changes nothing" {
+test "a POST of plain text with a cookie and another site's origin is refused, and changes nothing" {
   with_server(() => {
     ann = client("ann").with_header("origin", "https://tools.example").with_header("cookie", "a=b")
     expect outcome(ann.post("/lifts", usual_plan, :text)) == "401 unauthorized"

@@ -1,6 +1,7 @@
 // Which values of TOKENS the service starts with.
 import json
 import server/scenarios { anonymous, count_files_containing, start_command }
+import ./clients { small_plan }
 import ./main
 
 with scenarios
@@ -43,13 +44,8 @@ test "a token of 16 characters signs in its owner" {
   pair = "ann:[REDACTED]"
   setting = each("{bobs_pair},{pair}", "{pair},{bobs_pair}")
   scenarios.run(main.main, settings: ["TOKENS={setting}"], () => {
-    plan = """
-      \{"name":"Block A","installers":["ann"],"inspectors":["bob"],
-      "components":[\{"key":"brake","serial":"B1"}],"tests":[\{"key":"hold","uses":["brake"]}]}
-      """
-
     holder = anonymous().with_header("authorization", "Bearer [REDACTED]")
-    expect holder.post("/lifts", plan).text_at("owner") == "ann"
+    expect holder.post("/lifts", small_plan).text_at("owner") == "ann"
     expect count_files_containing("") > 0
   })
 }
