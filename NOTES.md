@@ -35,7 +35,10 @@
    refused call changes nothing.
 7. A change that was answered is never lost, and none is ever half saved.
 8. The service never runs with a token that isn't of the form that SPEC.md gives.
-9. Apart from SPEC.md's forgeable POST, a cookie or an origin never changes who is let in.
+9. Apart from SPEC.md's forgeable POST, a cookie or an origin never changes who is let in. The server
+   library falls short of this in two cases, and only server/origins, which the service does without,
+   can turn its check off. With both a cookie and another origin, it also gives 401 to any call that
+   has an `upgrade` header, and to a POST whose content type is malformed or sent twice.
 
 ## Other rules that a user would notice
 - If a JSON object repeats a name, the last value counts.

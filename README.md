@@ -101,7 +101,8 @@ fixed `not_found` and nothing changes, whether or not it exists (`outsider_learn
 - That the service starts only if every token has the right form, and that a refusal leaves DATA
   alone and quotes nothing from TOKENS.
 - That a call needs a known bearer token, and that on every route a host name, a cookie or an origin
-  makes no difference, except that SPEC.md's forgeable POST gets 401 and changes nothing.
+  makes no difference, except that SPEC.md's forgeable POST gets 401 and changes nothing. Rule 9 in
+  NOTES.md has two rare calls that the server library refuses in the same way.
 - That `GET /lifts` has only the caller's lifts, paging, and the caps on lifts.
 - That the whole server sends an outsider the same bytes with and without a hidden lift, on every
   route, apart from a new lift's id.

@@ -1,7 +1,10 @@
 // Whatever a browser or a proxy adds to a call, a member gets the usual replies and a stranger gets
 // 401. The exception is a POST that another origin's page could have forged with a cookie.
 import server/scenarios { Reply, close, fill_in_path, served_routes, write }
-import ./clients { client, outcome, small_plan, token_of, usual_plan, with_server }
+import ./clients {
+  add_lift, client, hand_over, has_fields, outcome, pass_and_accept, small_plan, token_of,
+  usual_plan, with_server,
+}
 
 with scenarios
 
@@ -131,5 +134,69 @@ test "the calls above reach every route" {
       paths = fill_in_path(pattern, ["2", "hold", "brake"])
       expect calls.any(call => call.1 == method and paths.has(call.2))
     }
+  })
+}
+
+test "the owner's session from another site's page" {
+  with_server(() => {
+    add_lift()
+    pass_and_accept(["hold", "stop", "force"])
+    expect outcome(hand_over(6)) == "201"
+
+    (ann, bob) = ("Bearer {token_of("ann")}", "Bearer {token_of("bob")}")
+    page = Headers {
+      host: "127.0.0.1:8090",
+      origin: "https://tools.example",
+      site: "",
+      cookie: "session=1",
+      content_type: "application/json",
+    }
+
+    created = page.send(ann, "POST", "/lifts", small_plan)
+    expect created.status() == 201 and has_fields(created, `{"id":2,"owner":"ann","revision":0}`)
+
+    (records, pass) = ("/lifts/2/tests/hold/records", `{"result":"pass"}`)
+    as_text = Headers { ..page, content_type: "text/plain" }
+    expect outcome(as_text.send(ann, "POST", records, pass)) == "401 unauthorized"
+    by_cookie = Headers { ..page, origin: "", cookie: "session={token_of("ann")}" }
+    expect outcome(by_cookie.send("", "POST", records, pass)) == "401 unauthorized"
+
+    untyped = Headers { ..page, content_type: "" }
+    shown = untyped.send(bob, "GET", "/lifts/2", "")
+    expect shown.status() == 200
+    expect has_fields(shown, `{"id":2,"revision":0,"states":{"hold":"pending"}}`)
+    deleted = untyped.send(ann, "DELETE", "/lifts/2", "")
+    expect deleted.status() == 200 and has_fields(deleted, `{"deleted":2}`)
+
+    fetched = Headers {
+      ..page,
+      origin: "",
+      site: "cross-site",
+      content_type: "application/json; charset=utf-8",
+    }
+
+    serials = `{"old_serial":"B2","new_serial":"B3"}`
+    replaced = fetched.send(ann, "POST", "/lifts/1/components/brake/replacements", serials)
+    expect outcome(replaced) == "409 handed_over"
+
+    half_a_pair = `{"revision":8,"extra":"\ud800"}`
+    expect outcome(page.send(bob, "POST", "/lifts/1/handover", half_a_pair)) == "400 bad_json"
+  })
+}
+
+// SPEC.md would serve these, but the server library can't be told to (NOTES.md).
+test "an upgrade or an unreadable type is refused only with both a cookie and another origin" {
+  (name, value) = each(("upgrade", "websocket"), ("content-type", "json"))
+  (cookie, origin) = (each("", "session=1"), each("", "https://tools.example"))
+  is_refused = cookie != "" and origin != ""
+  with_server(() => {
+    ann = client("ann")
+      .with_header(name, value)
+      .with_header("cookie", cookie)
+      .with_header("origin", origin)
+    expect outcome(ann.post("/lifts", usual_plan))
+      == if is_refused { "401 unauthorized" } else { "201" }
+    expect client("ann").get("/lifts").int_at("lifts.size") == if is_refused { 0 } else { 1 }
+    expect ann.get("/lifts").status() == if is_refused and name == "upgrade" { 401 } else { 200 }
   })
 }
