@@ -1,27 +1,7 @@
 # Notes
 
 ## Open questions
-- R2 says that to an outsider a lift doesn't exist, but R5 counts ids across the service. So anyone
-  who creates a lift learns how many were created before it, and a `limit` can tell them that the
-  service holds 50,000. Is that acceptable? Both follow SPEC.md, and neither tells whose a lift is or
-  what it holds.
-- Does R2 cover timing? An outsider's 404 is slower for a lift that exists, by about half a
-  millisecond for the largest plan, which hints at its size and at whether it was deleted. The
-  alternative is to keep each lift's members in a table of their own, and look there first.
-- Half a surrogate pair, such as `"\ud800"`, fits RFC 8259's grammar but has no UTF-8 form. Should
-  it refuse a whole body? It's `bad_json` anywhere, even in an unknown field. The alternative is to
-  ignore it there, and give `invalid_field` in a field that's read.
-- Which address should the service listen on? SPEC.md names only a port, and allows no other
-  variable. It listens on 127.0.0.1, since its tokens travel in plain HTTP. Other machines reach it
-  through a proxy.
-- GET and DELETE bodies "are ignored", but any body over the limit gets 413. Should a large one on
-  those methods be ignored too? It gets 413, since that row of the table doesn't say "POST".
-- SPEC.md allows only three variables, but the server library also reads its own optional ones, such
-  as HOSTS, STET_MEMORY and BACKUP_SENT, which names a folder that it then reads. Is that acceptable?
-  They are left as they are, and none has to be set.
-- The server library has two more refusals that SPEC.md's table lacks. A path of over 4,096 bytes gets
-  414, even ahead of 401, and a `stet-owner` header that names someone else gets 412. Is that
-  acceptable? The limit on a path could be raised, but not removed.
+None.
 
 ## Rules that must always hold
 1. A lift is never handed over until every test is witnessed, and nothing changes it afterward.
@@ -29,8 +9,8 @@
 3. An inspector's acceptance counts only for the run that they named, and only once that test's
    prerequisites are witnessed.
 4. Nobody witnesses their own work.
-5. Only a lift's members can see it, or learn that it exists, beyond what ids and the cap on lifts
-   give away (see the question about R5).
+5. Only a lift's members can see it, or learn that it exists, beyond what ids, the cap on lifts and
+   timing give away (R2).
 6. The history tells the whole story: each change adds one entry, no entry is ever altered, and a
    refused call changes nothing.
 7. A change that was answered is never lost, and none is ever half saved.
@@ -42,7 +22,7 @@
 
 ## Other rules that a user would notice
 - If a JSON object repeats a name, the last value counts.
-- A body that begins with a byte-order mark, or has half a surrogate pair anywhere, is `bad_json`.
+- A body that begins with a byte-order mark is `bad_json`.
 - An `after` parameter that's empty or given twice is `invalid_field`.
 - A name in a member list that isn't in TOKENS is `bad_team`, even if it's empty. A malformed key in
   `uses` or `after` is `invalid_field`.

@@ -92,7 +92,7 @@ fixed `not_found` and nothing changes, whether or not it exists (`outsider_learn
 - The proof about outsiders covers the functions in src/replies.stet that take a lift's id. It trusts
   each handler to pass the real caller, and to call them before judging a body. It leaves out
   `GET /lifts`, replies about the caller's own lifts, and timing. A new lift's id does tell how many
-  came before it, and a 404 does take longer for a lift that exists (see NOTES.md).
+  came before it, and a 404 does take longer for a lift that exists, both of which R2 allows.
 
 ## What's only tested
 

@@ -41,6 +41,16 @@ test "a body has to be a JSON object in UTF-8" {
   })
 }
 
+test "half a surrogate pair is bad JSON, even where nothing reads it" {
+  with_server(() => {
+    for field in [`"x":"\ud800"`, `"\udc00":1`, `"x":[{"y":"\ud800a"}]`, `"name":"\ud800"`] {
+      expect create("\{{field},{usual_plan[1..]}") == "400 bad_json"
+    }
+
+    expect create(`{"x":"\ud83d\uded7",` + usual_plan[1..]) == "201"
+  })
+}
+
 test "a name has 1 to 200 code points, and a list 1 to 20 names" {
   with_server(() => {
     expect create(`{"name":7,"installers":[]}`) == "400 missing_field"

@@ -43,6 +43,26 @@ test "an unknown path outranks a wrong method, which outranks a large body" {
   })
 }
 
+test "a GET or a DELETE with a body over the limit gets 413" {
+  with_server(() => {
+    add_lift()
+    for method in ["GET", "DELETE"] {
+      expect outcome(client("ann").call(method, "/lifts/1", " ".repeat(1_048_577)))
+        == "413 too_large"
+      expect outcome(client("ann").call(method, "/lifts/1", " ".repeat(1_048_576))) == "200"
+    }
+  })
+}
+
+test "a path of over 4,096 bytes gets 414, and another caller's stet-owner gets 412" {
+  with_server(() => {
+    expect anonymous().get("/".pad_end(4_096, 'a')).status() == 401
+    expect anonymous().get("/".pad_end(4_097, 'a')).status() == 414
+    expect client("ann").with_header("stet-owner", "ann").get("/lifts").status() == 200
+    expect client("ann").with_header("stet-owner", "bob").get("/lifts").status() == 412
+  })
+}
+
 test "a POST of plain text with a cookie and another site's origin is refused, and changes nothing" {
   with_server(() => {
     ann = client("ann").with_header("origin", "https://tools.example").with_header("cookie", "a=b")
