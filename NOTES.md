@@ -15,10 +15,7 @@ None.
    refused call changes nothing.
 7. A change that was answered is never lost, and none is ever half saved.
 8. The service never runs with a token that isn't of the form that SPEC.md gives.
-9. Apart from SPEC.md's forgeable POST, a cookie or an origin never changes who is let in. The server
-   library falls short of this in two cases, and only server/origins, which the service does without,
-   can turn its check off. With both a cookie and another origin, it also gives 401 to any call that
-   has an `upgrade` header, and to a POST whose content type is malformed or sent twice.
+9. Apart from SPEC.md's forgeable calls, a cookie or an origin never changes who is let in.
 
 ## Other rules that a user would notice
 - If a JSON object repeats a name, the last value counts.
@@ -28,7 +25,7 @@ None.
   `uses` or `after` is `invalid_field`.
 - An `idempotency-key` header is ignored, so a repeated call runs again.
 - A GET route also answers HEAD.
-- If a POST has `sec-fetch-site`, that alone says where it's from, and only `same-origin` and `none`
+- If a call has `sec-fetch-site`, that alone says where it's from, and only `same-origin` and `none`
   are the service's own. Otherwise its `origin` is another's unless it names the call's host and
   port, or a name in HOSTS.
 - Any host name is served, unless HOSTS lists some. No CORS headers are sent.

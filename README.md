@@ -27,8 +27,9 @@ and hands the lift over:
     curl 127.0.0.1:8080/lifts/1/handover -H "$bob" -d '{"revision": 2}'
 
 If your client is a page on another origin and its calls have a cookie, send each POST with
-`content-type: application/json`. A POST that has no content type, or a form's, or `text/plain`, gets
-401 even with a good token. The token goes in `authorization`, since one in a cookie signs nobody in.
+one `content-type: application/json`. A POST that has no content type, or a form's, or `text/plain`,
+gets 401 even with a good token, and so does any call with an `upgrade` header. The token goes in
+`authorization`, since one in a cookie signs nobody in.
 
 ## What's proved
 
@@ -101,8 +102,7 @@ fixed `not_found` and nothing changes, whether or not it exists (`outsider_learn
 - That the service starts only if every token has the right form, and that a refusal leaves DATA
   alone and quotes nothing from TOKENS.
 - That a call needs a known bearer token, and that on every route a host name, a cookie or an origin
-  makes no difference, except that SPEC.md's forgeable POST gets 401 and changes nothing. Rule 9 in
-  NOTES.md has two rare calls that the server library refuses in the same way.
+  makes no difference, except that SPEC.md's forgeable calls get 401 and change nothing.
 - That `GET /lifts` has only the caller's lifts, paging, and the caps on lifts.
 - That the whole server sends an outsider the same bytes with and without a hidden lift, on every
   route, apart from a new lift's id.

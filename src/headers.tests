@@ -1,5 +1,5 @@
 // Whatever a browser or a proxy adds to a call, a member gets the usual replies and a stranger gets
-// 401. The exception is a POST that another origin's page could have forged with a cookie.
+// 401. The exception is a call that another origin's page could have forged with a cookie.
 import server/scenarios { Reply, close, fill_in_path, served_routes, write }
 import ./clients {
   add_lift, client, hand_over, has_fields, outcome, pass_and_accept, small_plan, token_of,
@@ -33,8 +33,15 @@ const calls: List<(Str, Str, Str, Str, Str)> = [
   ("bob", "POST", "/lifts/3/handover", `{"revision":2}`, "201"),
 ]
 
-// An empty value leaves its header out.
-data Headers { host: Text, origin: Text, site: Text, cookie: Text, content_type: Text }
+// An empty value leaves its header out. `extra` is the whole line of one more.
+data Headers {
+  host: Text,
+  origin: Text,
+  site: Text,
+  cookie: Text,
+  content_type: Text,
+  extra: Text = "",
+}
 
 // The request is written out, since a TestClient always gives a body a content type.
 fn Headers.send(self, authorization: Str, method: Str, path: Str, body: Str) -> Reply {
@@ -50,14 +57,15 @@ fn Headers.send(self, authorization: Str, method: Str, path: Str, body: Str) -> 
     if value != "" { head += "{name}: {value}\r\n" }
   }
 
+  if @extra != "" { head += "{@extra}\r\n" }
   replies = write("client", "{head}\r\n{body}", 5s)
   close("client")
   expect replies.size == 1
   replies[0]
 }
 
-// SPEC.md's three conditions.
-fn Headers.refuses_a_post(self) -> Bool {
+// SPEC.md's conditions.
+fn Headers.is_forgeable(self, method: Str) -> Bool {
   is_from_another_origin = if @site == "" {
     @origin != "" and @origin != "https://{@host}"
   } else {
@@ -65,10 +73,13 @@ fn Headers.refuses_a_post(self) -> Bool {
   }
 
   media_type = @content_type.cut(';').0
+  has_forms_type =
+    media_type is "" | "text/plain" | "application/x-www-form-urlencoded" | "multipart/form-data"
+  has_unreadable_type = not media_type.contains("/") or @extra.starts_with("content-type:")
   @cookie != ""
     and is_from_another_origin
-    and media_type is "" | "text/plain" | "application/x-www-form-urlencoded"
-      | "multipart/form-data"
+    and (@extra.starts_with("upgrade:")
+      or (method == "POST" and (has_forms_type or has_unreadable_type)))
 }
 
 fn try_every_route(headers: Headers) {
@@ -79,12 +90,12 @@ fn try_every_route(headers: Headers) {
       }
 
       member = "Bearer {token_of(name)}"
-      if method == "POST" and headers.refuses_a_post() {
+      if headers.is_forgeable(method) {
         before = client("ann").get("/lifts").body  // It has every lift's revision.
         expect outcome(headers.send(member, method, path, body)) == "401 unauthorized"
         expect client("ann").get("/lifts").body == before
 
-        as_json = Headers { ..headers, content_type: "application/json" }
+        as_json = Headers { ..headers, content_type: "application/json", extra: "" }
         expect outcome(as_json.send(member, method, path, body)) == expected
       } else {
         expect outcome(headers.send(member, method, path, body)) == expected
@@ -184,19 +195,18 @@ test "the owner's session from another site's page" {
   })
 }
 
-// SPEC.md would serve these, but the server library can't be told to (NOTES.md).
-test "an upgrade or an unreadable type is refused only with both a cookie and another origin" {
-  (name, value) = each(("upgrade", "websocket"), ("content-type", "json"))
-  (cookie, origin) = (each("", "session=1"), each("", "https://tools.example"))
-  is_refused = cookie != "" and origin != ""
-  with_server(() => {
-    ann = client("ann")
-      .with_header(name, value)
-      .with_header("cookie", cookie)
-      .with_header("origin", origin)
-    expect outcome(ann.post("/lifts", usual_plan))
-      == if is_refused { "401 unauthorized" } else { "201" }
-    expect client("ann").get("/lifts").int_at("lifts.size") == if is_refused { 0 } else { 1 }
-    expect ann.get("/lifts").status() == if is_refused and name == "upgrade" { 401 } else { 200 }
+test "an upgrade, or a malformed or repeated type, is refused only with a cookie and another origin" {
+  (content_type, extra) = each(
+    ("application/json", "upgrade: websocket"),
+    ("json", ""),
+    ("application/json", "content-type: application/json"),
+  )
+  try_every_route(Headers {
+    host: "lifts.example",
+    origin: each("", "https://tools.example"),
+    site: "",
+    cookie: each("", "session=1"),
+    content_type,
+    extra,
   })
 }
