@@ -16,6 +16,10 @@ None.
 7. A change that was answered is never lost, and none is ever half saved.
 8. The service never runs with a token that isn't of the form that SPEC.md gives.
 9. Apart from SPEC.md's forgeable calls, a cookie or an origin never changes who is let in.
+10. No lift is handed over with a major defect unless an inspector has accepted that defect's latest
+    fix.
+11. A test that a major defect covers counts toward handover only on a run recorded after that
+    defect's latest fix.
 
 ## Other rules that a user would notice
 - If a JSON object repeats a name, the last value counts.
@@ -23,6 +27,7 @@ None.
 - An `after` parameter that's empty or given twice is `invalid_field`.
 - A name in a member list that isn't in TOKENS is `bad_team`, even if it's empty. A malformed key in
   `uses` or `after` is `invalid_field`.
+- A minor defect that isn't closed at the handover stays as it is, since that lift can't be changed.
 - An `idempotency-key` header is ignored, so a repeated call runs again.
 - A GET route also answers HEAD.
 - If a call has `sec-fetch-site`, that alone says where it's from, and only `same-origin` and `none`
