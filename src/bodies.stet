@@ -2,7 +2,8 @@
 // reader looks for all of its required fields before it reads any.
 import json { Node }
 import ./entries {
-  Action, Handover, Note, Number, Record, Replacement, Result, Serial, Target, Verdict, Witness,
+  Action, Handover, Note, Number, Record, Replacement, Report, Result, Serial, Severity, Subject,
+  Target, Verdict, Witness,
 }
 import ./lift { Name }
 import ./plan { DraftTest, Key, max_components, max_tests }
@@ -61,6 +62,7 @@ pub fn new_entry(target: Target, body: [u8]) -> NewEntry {
     :witness(test) => :witness(witness(test, doc.root()))
     :replacement(component_key) => :replacement(replacement(component_key, doc.root()))
     :handover => :handover(handover(doc.root()))
+    :defect => :defect(report(doc.root()))
   }
 
   note = if doc.root().get("note") is some(node) { text(node) } else { "" }
@@ -91,6 +93,21 @@ fn replacement(component_key: Key, object: Node) -> Replacement {
 fn handover(object: Node) -> Handover {
   require_fields(object, ["revision"])
   Handover { revision: number(object.at("revision")) }
+}
+
+// Only a defect has to have a note.
+fn report(object: Node) -> Report {
+  require_fields(object, ["severity", "note"])
+  if text(object.at("note")).is_empty() { fail Refusal.invalid_field.error() }
+
+  subject: Subject = match (object.get("component"), object.get("test")) {
+    (some(node), none) => :component(key(node))
+    (none, some(node)) => :test(key(node))
+    (none, none) => :neither
+    (some(_), some(_)) => fail Refusal.invalid_field.error()
+  }
+
+  Report { severity: valid(Severity.from_name(text(object.at("severity")))), subject }
 }
 
 // Repeated names and deep nesting are still JSON, and may be in a field that has to be ignored.

@@ -87,6 +87,20 @@ pub fn refit(
   client(by).post("/lifts/{id}/components/{component}/replacements", body)
 }
 
+// An empty key is left out.
+pub fn raise(
+  severity: Str,
+  component: Str = "",
+  test: Str = "",
+  by: Str = "bob",
+  id: Int = 1,
+) -> Reply {
+  var body = json.object().put("severity", severity).put("note", "Slips")
+  if component != "" { body = body.put("component", component) }
+  if test != "" { body = body.put("test", test) }
+  client(by).post("/lifts/{id}/defects", body.finish())
+}
+
 pub fn hand_over(revision: Int, by: Str = "bob", id: Int = 1) -> Reply {
   client(by).post("/lifts/{id}/handover", json.object().put("revision", revision).finish())
 }

@@ -11,6 +11,11 @@ pub table Result | word: Str {
 
 pub type Verdict = accept | reject
 
+pub type Severity = major | minor
+
+// What a defect was found in.
+pub type Subject = component(Key) | test(Key) | neither
+
 // A seq or a revision, as a caller names it.
 pub type Number = Int where 0 <= it <= 1_000_000_000
 
@@ -18,11 +23,17 @@ pub data Record { test: Key, result: Result }
 pub data Witness { test: Key, record: Number, verdict: Verdict }
 pub data Replacement { component: Key, old_serial: Serial, new_serial: Serial }
 pub data Handover { revision: Number }
+pub data Report { severity: Severity, subject: Subject }
 
-pub type Action = record(Record) | witness(Witness) | replacement(Replacement) | handover(Handover)
+pub type Action =
+  | record(Record)
+  | witness(Witness)
+  | replacement(Replacement)
+  | handover(Handover)
+  | defect(Report)
 
 // As much of an action as its path gives, which is enough to say who may take it.
-pub type Target = record(Key) | witness(Key) | replacement(Key) | handover
+pub type Target = record(Key) | witness(Key) | replacement(Key) | handover | defect
 
 pub fn Action.target(self) -> Target {
   match self {
@@ -30,6 +41,7 @@ pub fn Action.target(self) -> Target {
     :witness(witness) => :witness(witness.test)
     :replacement(replacement) => :replacement(replacement.component)
     :handover(_) => :handover
+    :defect(_) => :defect
   }
 }
 

@@ -14,11 +14,14 @@ test "SPEC.md's first example: a new brake blocks the handover until its tests a
     pass_and_accept(["hold", "stop", "force"])
     expect has_fields(refit("brake", "B1", "B2"), `{"seq":7,"voided":["hold","stop"]}`)
     expect outcome(hand_over(6)) == "409 stale"
-    expect json.equals(hand_over(7).body, `{"error":"blocked","blocking":["hold","stop"]}`)
+    expect json.equals(
+      hand_over(7).body,
+      `{"error":"blocked","blocking":["hold","stop"],"defects":[]}`,
+    )
 
     pass_and_accept(["hold"])
     _ = record("stop")
-    expect json.equals(hand_over(10).body, `{"error":"blocked","blocking":["stop"]}`)
+    expect json.equals(hand_over(10).body, `{"error":"blocked","blocking":["stop"],"defects":[]}`)
     _ = witness("stop", 10)
     expect has_fields(hand_over(11), `{"seq":12,"kind":"handover","revision":11,"voided":[]}`)
   })

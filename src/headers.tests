@@ -25,6 +25,7 @@ const calls: List<(Str, Str, Str, Str, Str)> = [
     "201",
   ),
   ("bob", "POST", "/lifts/2/handover", `{"revision":3}`, "409 blocked"),
+  ("bob", "POST", "/lifts/2/defects", `{"severity":"major","note":"Slips"}`, "201"),
   ("bob", "GET", "/lifts/2/history", "", "200"),
   ("eve", "DELETE", "/lifts/2", "", "404 not_found"),
   ("ann", "POST", "/lifts", small_plan, "201"),

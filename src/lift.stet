@@ -2,7 +2,8 @@
 part promises
 
 import server/store
-import ./entries { Action, Handover, Number, Record, Replacement, Serial, Target, Witness }
+import ./defects { Defect }
+import ./entries { Action, Handover, Number, Record, Replacement, Serial, Subject, Target, Witness }
 import ./plan { Key, Plan, TestState, are_distinct }
 import ./refusals { Refusal }
 import ./team { Team }
@@ -23,9 +24,12 @@ pub type Lift {
   pub readonly records: List<Int?>,      // for each test, the seq of its latest record
   pub readonly status: Status,
   pub readonly revision: Size,
+  pub readonly defects: List<Defect> = [],
 }
   claim @serials.size == @plan.components.size
   claim @states.size == @plan.tests.size and @records.size == @plan.tests.size
+  claim every i in 1..@defects.size { @defects[i - 1].seq < @defects[i].seq }
+  claim every defect in @defects { defect.seq <= @revision }
 
 pub Lift is store.Row
 
@@ -50,6 +54,11 @@ pub fn Lift.blocking(self) -> List<Key> {
   claim @plan.is_in_order(result) and are_distinct(result)
 
   @plan.keys_where(@states.map(state => state != :witnessed))
+}
+
+// The seqs of the defects that stand in the way of a handover, ascending.
+pub fn Lift.blocking_defects(self) -> List<Int> {
+  @defects.filter(defect => defect.blocks_handover()).map(defect => defect.seq)
 }
 
 // Why the lift can't be deleted by this member (R14).
@@ -77,11 +86,11 @@ pub fn Lift.step(edit self, caller: Str, action: Action) -> Outcome {
   claim @team == old @team and @plan == old @plan
   claim if result is :done(voided) { @follows(old self, action, voided) }
 
-  // No lift is handed over with a test outstanding, or changed afterward.
+  // No lift is handed over with a test or a major defect outstanding, or changed afterward.
   claim if old @status == :handed_over {
     self == old self
   } else if @status == :handed_over {
-    @is_all_witnessed()
+    @is_all_witnessed() and @is_every_major_closed()
   }
 
   // No new part goes into service untested: a test that uses it has to be run again.
@@ -131,6 +140,10 @@ pub fn Lift.step(edit self, caller: Str, action: Action) -> Outcome {
       @states = voiding.void(@plan, @states, :replaced(replacement.component))
     }
     :handover(_) => @status = :handed_over
+    :defect(report) => {
+      @defects.push(Defect { seq: @revision, report, state: :open, fix: none })
+      @states = defects.void_covered(@plan, @states, report)
+    }
   }
 
   is_voided = List.filled_by(@states.size, at => @states[at] == :void and before[at] != :void)
@@ -142,6 +155,7 @@ fn Lift.refusal(self, caller: Str, action: Action) -> Refusal? {
   claim (result is none) == @allows(caller, action)
 
   if @access_refusal(caller, action.target()) is some(refusal) { return refusal }
+  if action is :defect(report) and not @has_subject(report.subject) { return :bad_target }
   if @status == :handed_over { return :handed_over }
 
   by_rule = match action {
@@ -149,6 +163,7 @@ fn Lift.refusal(self, caller: Str, action: Action) -> Refusal? {
     :witness(witness) => @witness_refusal(witness)
     :replacement(replacement) => @replacement_refusal(replacement)
     :handover(handover) => @handover_refusal(handover)
+    :defect(_) => none
   }
 
   by_rule else if @revision >= max_entries { :limit } else { none }
@@ -161,6 +176,7 @@ pub fn Lift.access_refusal(self, caller: Str, target: Target) -> Refusal? {
     :witness(test) => (@plan.has_test(test), @team.inspectors.has(caller))
     :replacement(component) => (@plan.components.has(component), @team.installers.has(caller))
     :handover => (true, @team.inspectors.has(caller))
+    :defect => (true, true)
   }
 
   if not exists or not @team.has(caller) {
@@ -203,7 +219,17 @@ fn Lift.replacement_refusal(self, replacement: Replacement) -> Refusal? {
 fn Lift.handover_refusal(self, handover: Handover) -> Refusal? {
   if handover.revision != @revision { return :stale }
   if @states.any(state => state != :witnessed) { return :blocked }
+  if @defects.any(defect => defect.blocks_handover()) { return :blocked }
   none
+}
+
+// R15
+fn Lift.has_subject(self, subject: Subject) -> Bool {
+  match subject {
+    :component(key) => @plan.components.has(key)
+    :test(key) => @plan.has_test(key)
+    :neither => true
+  }
 }
 
 fn Lift.has_passed(self, at: Size) -> Bool { @states[at] is :passed | :witnessed }

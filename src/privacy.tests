@@ -3,8 +3,8 @@
 import server/scenarios { Reply, anonymous }
 import server/two_worlds
 import ./clients {
-  add_lift, client, hand_over, outcome, pass_and_accept, plan_with, record, refit, shown_lift,
-  with_server, witness,
+  add_lift, client, hand_over, outcome, pass_and_accept, plan_with, raise, record, refit,
+  shown_lift, with_server, witness,
 }
 
 with scenarios
@@ -12,7 +12,11 @@ with scenarios
 type Stage = untouched | under_test | witnessed | handed_over
 
 fn take_lift_to(stage: Stage) -> Reply {
-  if stage == :under_test { expect outcome(record("hold")) == "201" }
+  if stage == :under_test {
+    expect outcome(record("hold")) == "201"
+    expect outcome(raise("major", component: "door")) == "201"
+  }
+
   if stage is :witnessed | :handed_over { pass_and_accept(["hold", "stop", "force"]) }
   if stage == :handed_over { expect outcome(hand_over(6)) == "201" }
   shown_lift()
@@ -28,12 +32,14 @@ fn probe() {
 
   for test in ["hold", "stop", "unknown"] {
     sent.push(record(test, by: "eve"))
+    sent.push(raise("major", test: test, by: "eve"))
     for (seq, verdict) in [(1, "accept"), (1, "reject"), (2, "accept")] {
       sent.push(witness(test, seq, verdict, by: "eve"))
     }
   }
 
   for component in ["brake", "unknown"] {
+    sent.push(raise("minor", component, by: "eve"))
     for (old_serial, new_serial) in [("B1", "B2"), ("B1", "B1"), ("B2", "B3")] {
       sent.push(refit(component, old_serial, new_serial, by: "eve"))
     }
@@ -41,6 +47,7 @@ fn probe() {
 
   for path in [
     "tests/hold/records", "tests/hold/witness", "components/brake/replacements", "handover",
+    "defects",
   ] {
     for body in [
       "",

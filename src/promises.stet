@@ -7,9 +7,10 @@ pub fn Lift.is_untouched(self) -> Bool {
     and @revision == 0
     and @states.all(state => state == :pending)
     and @records.all(record => record is none)
+    and @defects.is_empty()
 }
 
-// Whether the roles, R7 to R13 and the cap on entries allow the action.
+// Whether the roles, R7 to R13, R15 to R19 and the cap on entries allow the action.
 pub spec fn Lift.allows(self, caller: Str, action: Action) -> Bool {
   @status == :open and @revision < 5_000 and match action {
     :record(record) => @team.installers.has(caller) and any at, test in @plan.tests {
@@ -29,8 +30,16 @@ pub spec fn Lift.allows(self, caller: Str, action: Action) -> Bool {
         and @serials[at] == replacement.old_serial
         and replacement.new_serial != replacement.old_serial
     }
-    :handover(handover) =>
-      @team.inspectors.has(caller) and handover.revision == @revision and @is_all_witnessed()
+    :handover(handover) => @team.inspectors.has(caller)
+      and handover.revision == @revision
+      and @is_all_witnessed()
+      and @is_every_major_closed()
+    :defect(report) => (@team.installers.has(caller) or @team.inspectors.has(caller))
+      and match report.subject {
+        :component(key) => @plan.components.has(key)
+        :test(key) => any test in @plan.tests { test.key == key }
+        :neither => true
+      }
   }
 }
 
@@ -38,7 +47,7 @@ pub spec fn Lift.allows(self, caller: Str, action: Action) -> Bool {
 // the tests that became void, in plan order.
 pub spec fn Lift.follows(self, was: Lift, action: Action, voided: [Key]) -> Bool {
   // A field that's added to Lift has to be named here too.
-  Lift { name, team, plan, serials, states, records, status, revision } = self
+  Lift { name, team, plan, serials, states, records, status, revision, defects: listed } = self
 
   name == was.name
     and team == was.team
@@ -48,6 +57,11 @@ pub spec fn Lift.follows(self, was: Lift, action: Action, voided: [Key]) -> Bool
     and (every at, serial in serials { serial == was.serial_after(action, at) })
     and (every at, state in states { state == was.state_after(action, at) })
     and (every at, record in records { record == was.record_after(action, at) })
+    and listed.size == was.defects.size + (if action is :defect(_) { 1 } else { 0 })
+    and (every i, defect in was.defects { listed[i] == defect })
+    and (if action is :defect(report) {
+      listed[was.defects.size] == Defect { seq: revision, report, state: :open, fix: none }
+    })
     and (every at, test in plan.tests {
       voided.has(test.key) == (states[at] == :void and was.states[at] != :void)
     })
@@ -76,7 +90,7 @@ pub spec fn Lift.record_after(self, action: Action, at: Int) -> Int? {
   }
 }
 
-// The state that a successful action leaves a test in (R7, R9, R11, R12).
+// The state that a successful action leaves a test in (R7, R9, R11, R12, R15).
 pub spec fn Lift.state_after(self, action: Action, at: Int) -> TestState {
   require 0 <= at < @states.size
 
@@ -98,12 +112,19 @@ pub spec fn Lift.state_after(self, action: Action, at: Int) -> TestState {
         voided
     :replacement(replacement) if voiding.depends(@plan, at, :replaced(replacement.component)) =>
       voided
+    :defect(report) if defects.covers(@plan, report, at) => voided
     else => state
   }
 }
 
 pub spec fn Lift.is_all_witnessed(self) -> Bool {
   every state in @states { state == :witnessed }
+}
+
+pub spec fn Lift.is_every_major_closed(self) -> Bool {
+  every defect in @defects {
+    if defect.report.severity == :major { defect.state == :closed }
+  }
 }
 
 // Whether every prerequisite of a witnessed test is witnessed too.
@@ -122,5 +143,6 @@ pub proof fn handover_decision(lift: Lift, caller: Str, revision: Number) {
       and lift.status == :open
       and revision == lift.revision
       and revision < 5_000
-      and lift.is_all_witnessed())
+      and lift.is_all_witnessed()
+      and lift.is_every_major_closed())
 }

@@ -13,6 +13,7 @@ pub table Refusal    | status: u16 {
   invalid_field      | 400
   bad_team           | 422
   bad_plan           | 422
+  bad_target         | 422
   handed_over        | 409
   already_passed     | 409
   prerequisite       | 409

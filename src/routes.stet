@@ -25,6 +25,7 @@ pub fn add(edit router: http.Router<Text>) {
   router.write("POST /lifts/:id/tests/:key/records", record)
   router.write("POST /lifts/:id/tests/:key/witness", witness)
   router.write("POST /lifts/:id/components/:key/replacements", replace_component)
+  router.write("POST /lifts/:id/defects", raise)
   router.write("POST /lifts/:id/handover", hand_over)
 }
 
@@ -92,6 +93,10 @@ fn replace_component(
   body: Body,
 ) -> Response {
   append(caller, request, lift_id(id), :replacement(key), body)
+}
+
+fn raise(caller: SignedIn<Text>, request: Request, id: Str, body: Body) -> Response {
+  append(caller, request, lift_id(id), :defect, body)
 }
 
 fn hand_over(caller: SignedIn<Text>, request: Request, id: Str, body: Body) -> Response {

@@ -1,7 +1,7 @@
 // The JSON that callers are sent.
 import json
 import time
-import ./entries { Entry }
+import ./entries { Entry, Report }
 import ./lift { Lift }
 
 pub fn lift(id: Int, shown: Lift) -> Text {
@@ -29,6 +29,7 @@ pub fn lift(id: Int, shown: Lift) -> Text {
     .object("states", states)
     .object("records", records)
     .put("blocking", shown.blocking())
+    .put("defects", shown.blocking_defects())
     .finish()
 }
 
@@ -66,12 +67,23 @@ pub fn entry(seq: Int, shown: Entry) -> Text {
       .put("old_serial", replacement.old_serial)
       .put("new_serial", replacement.new_serial)
     :handover(handover) => common.put("kind", "handover").put("revision", handover.revision)
+    :defect(report) => with_report(common.put("kind", "defect"), report)
   }
 
   whole.finish()
 }
 
+fn with_report(take fields: json.Writer, report: Report) -> json.Writer {
+  fields.put("severity", report.severity.name)
+    .opt_text("component", if report.subject is :component(key) { key } else { none })
+    .opt_text("test", if report.subject is :test(key) { key } else { none })
+}
+
 // The only refusal that has more than its word.
 pub fn blocked(shown: Lift) -> Text {
-  json.object().put("error", "blocked").put("blocking", shown.blocking()).finish()
+  json.object()
+    .put("error", "blocked")
+    .put("blocking", shown.blocking())
+    .put("defects", shown.blocking_defects())
+    .finish()
 }

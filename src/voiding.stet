@@ -1,19 +1,22 @@
-// Which tests a replacement or a rejection voids (R9, R10, R12).
+// Which tests a replacement, a rejection or a defect voids (R9, R10, R12, R16).
 part proofs/voiding
 
 import ./plan { Key, Plan, TestState, are_distinct }
 
-// A component was replaced, or a test was rejected.
-pub type Cause = replaced(Key) | rejected(Key)
+// A component was replaced, a test was rejected, or a defect was found in a test. A defect in a
+// component reaches the same tests as its replacement.
+pub type Cause = replaced(Key) | rejected(Key) | faulty(Key)
 
 // Positions of tests, each of which has the next as a prerequisite.
 pub spec data Chain { tests: List<Int> }
 
-// Whether the test uses the replaced component, or has the rejected test as a prerequisite.
+// Whether the test uses the replaced component, has the rejected test as a prerequisite, or is the
+// faulty test.
 pub spec fn is_touched(plan: Plan, at: Int, cause: Cause) -> Bool {
   0 <= at < plan.tests.size and match cause {
     :replaced(key) => any used in plan.tests[at].uses { plan.components[used] == key }
     :rejected(key) => any earlier in plan.tests[at].after { plan.tests[earlier].key == key }
+    :faulty(key) => plan.tests[at].key == key
   }
 }
 
@@ -49,6 +52,7 @@ pub fn dependents(plan: Plan, cause: Cause) -> List<Key> {
     touched = match cause {
       :replaced(key) => test.uses.any(used => plan.components[used] == key)
       :rejected(key) => test.after.any(earlier => plan.tests[earlier].key == key)
+      :faulty(key) => test.key == key
     }
 
     proof depends_by_one_step(plan, at, cause)

@@ -19,6 +19,8 @@ test "dependents are found through chains, once each and in plan order" {
   expect dependents(diamond(), :replaced("door")) == ["b", "d", "brake"]
   expect dependents(diamond(), :rejected("a")) == ["c", "d", "e"]
   expect dependents(diamond(), :rejected("brake")) == []
+  expect dependents(diamond(), :faulty("a")) == ["a", "c", "d", "e"]
+  expect dependents(diamond(), :faulty("brake")) == ["brake"]
 }
 
 test "a chain runs through a pending or void test, which stays as it is" {

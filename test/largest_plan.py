@@ -45,7 +45,7 @@ with Service(installers + inspectors) as service:
 
 with Service(installers + inspectors) as service:
     blocked = service.expect(409, inspector, "POST", "/lifts/1/handover", {"revision": 401})
-    assert blocked == {"error": "blocked", "blocking": tests}
+    assert blocked == {"error": "blocked", "blocking": tests, "defects": []}
     pass_and_accept_all(service)
     service.expect(201, inspector, "POST", "/lifts/1/handover", {"revision": 801})
     assert service.expect(200, inspector, "GET", "/lifts/1")["status"] == "handed_over"

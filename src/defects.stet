@@ -1,0 +1,41 @@
+// A lift's defects, and the tests that they cover (R15, R16).
+import ./entries { Report }
+import ./plan { Plan, TestState }
+import ./voiding { Cause }
+
+pub type DefectState = open | fixed | closed
+
+// A defect as its lift keeps it. Its note and its author are only in its entry, since the whole
+// lift is saved at each change.
+pub data Defect { seq: Int, report: Report, state: DefectState, fix: Int? }
+
+pub fn Defect.blocks_handover(self) -> Bool { @report.severity == :major and @state != :closed }
+
+// Whether a defect that was reported in this way covers the test (R16).
+pub spec fn covers(plan: Plan, report: Report, at: Int) -> Bool {
+  report.severity == :major and match report.subject {
+    :component(key) => voiding.depends(plan, at, :replaced(key))
+    :test(key) => voiding.depends(plan, at, :faulty(key))
+    :neither => false
+  }
+}
+
+// The cause whose dependents are the tests that the defect covers.
+fn cause_of(report: Report) -> Cause? {
+  if report.severity == :minor { return none }
+  match report.subject {
+    :component(key) => :replaced(key)
+    :test(key) => :faulty(key)
+    :neither => none
+  }
+}
+
+// The tests' states once the defect has voided those that it covers.
+pub fn void_covered(plan: Plan, states: [TestState], report: Report) -> List<TestState> {
+  require states.size == plan.tests.size
+  claim result.size == states.size and every at, state in states {
+    result[at] == if covers(plan, report, at) and state != :pending { :void } else { state }
+  }
+
+  voiding.void(plan, states, cause_of(report) else return copy states)
+}
