@@ -1,4 +1,4 @@
-// A lift's defects, and the tests that they cover (R15, R16).
+// A lift's defects, and the tests that they cover (R15 to R17).
 import ./entries { Report }
 import ./plan { Plan, TestState }
 import ./voiding { Cause }
@@ -38,4 +38,26 @@ pub fn void_covered(plan: Plan, states: [TestState], report: Report) -> List<Tes
   }
 
   voiding.void(plan, states, cause_of(report) else return copy states)
+}
+
+// The seqs of the open defects that cover the test, in the order given (R17).
+pub fn holding(plan: Plan, defects: [Defect], at: Size) -> List<Int> {
+  require at < plan.tests.size
+  claim every seq: Int {
+    result.has(seq) == any defect in defects {
+      defect.seq == seq and defect.state == :open and covers(plan, defect.report, at)
+    }
+  }
+
+  if not defects.any(defect => defect.state == :open) { return [] }
+
+  causes = voiding.causes(plan, at)
+  var seqs = List<Int>()
+  for defect in defects {
+    if defect.state == :open and cause_of(defect.report) is some(cause) and causes.has(cause) {
+      seqs.push(defect.seq)
+    }
+  }
+
+  seqs
 }

@@ -61,6 +61,11 @@ pub fn Lift.blocking_defects(self) -> List<Int> {
   @defects.filter(defect => defect.blocks_handover()).map(defect => defect.seq)
 }
 
+// The seqs of the defects that keep this test from being recorded, ascending.
+pub fn Lift.holding(self, test: Key) -> List<Int> {
+  defects.holding(@plan, @defects, @plan.test_at(test))
+}
+
 // Why the lift can't be deleted by this member (R14).
 pub fn Lift.deletion_refusal(self, caller: Str) -> Refusal? {
   claim (result is none) == (caller == @team.owner and @status == :open and @revision == 0)
@@ -192,6 +197,7 @@ pub fn Lift.access_refusal(self, caller: Str, target: Target) -> Refusal? {
 fn Lift.record_refusal(self, record: Record) -> Refusal? {
   at = @plan.test_at(record.test)
   if @has_passed(at) { return :already_passed }
+  if not @holding(record.test).is_empty() { return :held }
   if not @plan.tests[at].after.all(earlier => @has_passed(earlier)) { return :prerequisite }
   none
 }

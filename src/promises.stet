@@ -16,6 +16,7 @@ pub spec fn Lift.allows(self, caller: Str, action: Action) -> Bool {
     :record(record) => @team.installers.has(caller) and any at, test in @plan.tests {
       test.key == record.test
         and @states[at] is :pending | :failed | :void
+        and not @is_held(at)
         and every earlier in test.after { @states[earlier] is :passed | :witnessed }
     }
     :witness(witness) => @team.inspectors.has(caller) and any at, test in @plan.tests {
@@ -114,6 +115,13 @@ pub spec fn Lift.state_after(self, action: Action, at: Int) -> TestState {
       voided
     :defect(report) if defects.covers(@plan, report, at) => voided
     else => state
+  }
+}
+
+// R17
+pub spec fn Lift.is_held(self, at: Int) -> Bool {
+  any defect in @defects {
+    defect.state == :open and defects.covers(@plan, defect.report, at)
   }
 }
 

@@ -16,6 +16,7 @@ pub table Refusal    | status: u16 {
   bad_target         | 422
   handed_over        | 409
   already_passed     | 409
+  held               | 409
   prerequisite       | 409
   not_witnessable    | 409
   stale              | 409

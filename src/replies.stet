@@ -48,6 +48,8 @@ pub fn append(edit state: State, caller: Str, id: Int, now: Moment, new: NewEntr
   match state.append(id, caller, now, new.note, new.action) {
     :added(seq, entry) => http.json(201, views.entry(seq, entry))
     :refused(:blocked) => http.json(409, views.blocked(state.lift_for(caller, id)))
+    :refused(:held) if new.action is :record(record) =>
+      http.json(409, views.held(state.lift_for(caller, id), record.test))
     :refused(refusal) => fail refusal.error()
   }
 }

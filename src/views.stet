@@ -3,6 +3,7 @@ import json
 import time
 import ./entries { Entry, Report }
 import ./lift { Lift }
+import ./plan { Key }
 
 pub fn lift(id: Int, shown: Lift) -> Text {
   var components = List<Text>()
@@ -79,11 +80,15 @@ fn with_report(take fields: json.Writer, report: Report) -> json.Writer {
     .opt_text("test", if report.subject is :test(key) { key } else { none })
 }
 
-// The only refusal that has more than its word.
+// Only this refusal and the next have more than their word.
 pub fn blocked(shown: Lift) -> Text {
   json.object()
     .put("error", "blocked")
     .put("blocking", shown.blocking())
     .put("defects", shown.blocking_defects())
     .finish()
+}
+
+pub fn held(shown: Lift, test: Key) -> Text {
+  json.object().put("error", "held").put("defects", shown.holding(test)).finish()
 }

@@ -62,6 +62,24 @@ pub fn dependents(plan: Plan, cause: Cause) -> List<Key> {
   plan.keys_where(is_dependent)
 }
 
+// Every cause that the test depends on. This takes one pass, where asking for the dependents of
+// each of a lift's defects could take thousands.
+pub fn causes(plan: Plan, at: Size) -> Set<Cause> {
+  require at < plan.tests.size
+  claim every cause: Cause { result.has(cause) == depends(plan, at, cause) }
+
+  var found = Set<Cause>()
+  for i, test in reverse plan.tests {
+    if i == at or found.has(:rejected(test.key)) {
+      found.add(:faulty(test.key))
+      for used in test.uses { found.add(:replaced(plan.components[used])) }
+      for earlier in test.after { found.add(:rejected(plan.tests[earlier].key)) }
+    }
+  }
+
+  found
+}
+
 // Whether `after` is `before` with the cause's dependents voided, and nothing else changed.
 pub spec fn is_voided(plan: Plan, before: [TestState], after: [TestState], cause: Cause) -> Bool {
   after.size == before.size and every at, state in before {

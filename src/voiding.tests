@@ -23,6 +23,14 @@ test "dependents are found through chains, once each and in plan order" {
   expect dependents(diamond(), :faulty("brake")) == ["brake"]
 }
 
+test "a test's causes are those that have it as a dependent" {
+  (plan, key) = (diamond(), each("a", "b", "c", "d", "e", "brake", "door"))
+  cause = each(Cause.replaced(key), :rejected(key), :faulty(key))
+  for at, test in plan.tests {
+    expect causes(plan, at).has(cause) == dependents(plan, cause).has(test.key)
+  }
+}
+
 test "a chain runs through a pending or void test, which stays as it is" {
   middle = each(TestState.pending, :void)
   expect void(
