@@ -2,8 +2,8 @@
 // reader looks for all of its required fields before it reads any.
 import json { Node }
 import ./entries {
-  Action, Handover, Note, Number, Record, Replacement, Report, Result, Serial, Severity, Subject,
-  Target, Verdict, Witness,
+  Action, Fix, Handover, Note, Number, Record, Replacement, Report, Result, Serial, Severity,
+  Subject, Target, Verdict, Witness,
 }
 import ./lift { Name }
 import ./plan { DraftTest, Key, max_components, max_tests }
@@ -63,6 +63,7 @@ pub fn new_entry(target: Target, body: [u8]) -> NewEntry {
     :replacement(component_key) => :replacement(replacement(component_key, doc.root()))
     :handover => :handover(handover(doc.root()))
     :defect => :defect(report(doc.root()))
+    :fix(defect) => :fix(Fix { defect })
   }
 
   note = if doc.root().get("note") is some(node) { text(node) } else { "" }

@@ -101,6 +101,10 @@ pub fn raise(
   client(by).post("/lifts/{id}/defects", body.finish())
 }
 
+pub fn fix(defect: Int, by: Str = "ann", id: Int = 1) -> Reply {
+  client(by).post("/lifts/{id}/defects/{defect}/fixes", `{}`)
+}
+
 pub fn hand_over(revision: Int, by: Str = "bob", id: Int = 1) -> Reply {
   client(by).post("/lifts/{id}/handover", json.object().put("revision", revision).finish())
 }

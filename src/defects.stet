@@ -11,6 +11,12 @@ pub data Defect { seq: Int, report: Report, state: DefectState, fix: Int? }
 
 pub fn Defect.blocks_handover(self) -> Bool { @report.severity == :major and @state != :closed }
 
+pub fn position(defects: [Defect], seq: Int) -> Size {
+  claim result < defects.size and defects[result].seq == seq
+
+  defects.find_where(defect => defect.seq == seq) else panic("the lift has this defect")
+}
+
 // Whether a defect that was reported in this way covers the test (R16).
 pub spec fn covers(plan: Plan, report: Report, at: Int) -> Bool {
   report.severity == :major and match report.subject {

@@ -24,6 +24,7 @@ pub data Witness { test: Key, record: Number, verdict: Verdict }
 pub data Replacement { component: Key, old_serial: Serial, new_serial: Serial }
 pub data Handover { revision: Number }
 pub data Report { severity: Severity, subject: Subject }
+pub data Fix { defect: Int }
 
 pub type Action =
   | record(Record)
@@ -31,9 +32,10 @@ pub type Action =
   | replacement(Replacement)
   | handover(Handover)
   | defect(Report)
+  | fix(Fix)
 
 // As much of an action as its path gives, which is enough to say who may take it.
-pub type Target = record(Key) | witness(Key) | replacement(Key) | handover | defect
+pub type Target = record(Key) | witness(Key) | replacement(Key) | handover | defect | fix(Int)
 
 pub fn Action.target(self) -> Target {
   match self {
@@ -42,6 +44,7 @@ pub fn Action.target(self) -> Target {
     :replacement(replacement) => :replacement(replacement.component)
     :handover(_) => :handover
     :defect(_) => :defect
+    :fix(fix) => :fix(fix.defect)
   }
 }
 

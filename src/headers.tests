@@ -26,6 +26,7 @@ const calls: List<(Str, Str, Str, Str, Str)> = [
   ),
   ("bob", "POST", "/lifts/2/handover", `{"revision":3}`, "409 blocked"),
   ("bob", "POST", "/lifts/2/defects", `{"severity":"major","note":"Slips"}`, "201"),
+  ("ann", "POST", "/lifts/2/defects/4/fixes", `{}`, "201"),
   ("bob", "GET", "/lifts/2/history", "", "200"),
   ("eve", "DELETE", "/lifts/2", "", "404 not_found"),
   ("ann", "POST", "/lifts", small_plan, "201"),
@@ -143,7 +144,7 @@ test "the calls above reach every route" {
   with_server(() => {
     expect not served_routes().is_empty()
     for (method, pattern) in served_routes() {
-      paths = fill_in_path(pattern, ["2", "hold", "brake"])
+      paths = fill_in_path(pattern, ["2", "4", "hold", "brake"])
       expect calls.any(call => call.1 == method and paths.has(call.2))
     }
   })

@@ -3,7 +3,9 @@ part promises
 
 import server/store
 import ./defects { Defect }
-import ./entries { Action, Handover, Number, Record, Replacement, Serial, Subject, Target, Witness }
+import ./entries {
+  Action, Fix, Handover, Number, Record, Replacement, Serial, Subject, Target, Witness,
+}
 import ./plan { Key, Plan, TestState, are_distinct }
 import ./refusals { Refusal }
 import ./team { Team }
@@ -149,6 +151,11 @@ pub fn Lift.step(edit self, caller: Str, action: Action) -> Outcome {
       @defects.push(Defect { seq: @revision, report, state: :open, fix: none })
       @states = defects.void_covered(@plan, @states, report)
     }
+    :fix(fix) => {
+      at = defects.position(@defects, fix.defect)
+      @defects[at].state = :fixed
+      @defects[at].fix = @revision
+    }
   }
 
   is_voided = List.filled_by(@states.size, at => @states[at] == :void and before[at] != :void)
@@ -169,6 +176,7 @@ fn Lift.refusal(self, caller: Str, action: Action) -> Refusal? {
     :replacement(replacement) => @replacement_refusal(replacement)
     :handover(handover) => @handover_refusal(handover)
     :defect(_) => none
+    :fix(fix) => @fix_refusal(fix)
   }
 
   by_rule else if @revision >= max_entries { :limit } else { none }
@@ -182,6 +190,7 @@ pub fn Lift.access_refusal(self, caller: Str, target: Target) -> Refusal? {
     :replacement(component) => (@plan.components.has(component), @team.installers.has(caller))
     :handover => (true, @team.inspectors.has(caller))
     :defect => (true, true)
+    :fix(defect) => (@has_defect(defect), @team.installers.has(caller))
   }
 
   if not exists or not @team.has(caller) {
@@ -238,4 +247,11 @@ fn Lift.has_subject(self, subject: Subject) -> Bool {
   }
 }
 
+// R18
+fn Lift.fix_refusal(self, fix: Fix) -> Refusal? {
+  if @defects[defects.position(@defects, fix.defect)].state != :open { return :not_open }
+  none
+}
+
+fn Lift.has_defect(self, seq: Int) -> Bool { @defects.any(defect => defect.seq == seq) }
 fn Lift.has_passed(self, at: Size) -> Bool { @states[at] is :passed | :witnessed }

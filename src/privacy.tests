@@ -3,7 +3,7 @@
 import server/scenarios { Reply, anonymous }
 import server/two_worlds
 import ./clients {
-  add_lift, client, hand_over, outcome, pass_and_accept, plan_with, raise, record, refit,
+  add_lift, client, fix, hand_over, outcome, pass_and_accept, plan_with, raise, record, refit,
   shown_lift, with_server, witness,
 }
 
@@ -45,9 +45,11 @@ fn probe() {
     }
   }
 
+  for defect in 1..=3 { sent.push(fix(defect, by: "eve")) }
+
   for path in [
     "tests/hold/records", "tests/hold/witness", "components/brake/replacements", "handover",
-    "defects",
+    "defects", "defects/2/fixes",
   ] {
     for body in [
       "",

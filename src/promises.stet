@@ -41,6 +41,8 @@ pub spec fn Lift.allows(self, caller: Str, action: Action) -> Bool {
         :test(key) => any test in @plan.tests { test.key == key }
         :neither => true
       }
+    :fix(fix) => @team.installers.has(caller)
+      and any defect in @defects { defect.seq == fix.defect and defect.state == :open }
   }
 }
 
@@ -59,7 +61,7 @@ pub spec fn Lift.follows(self, was: Lift, action: Action, voided: [Key]) -> Bool
     and (every at, state in states { state == was.state_after(action, at) })
     and (every at, record in records { record == was.record_after(action, at) })
     and listed.size == was.defects.size + (if action is :defect(_) { 1 } else { 0 })
-    and (every i, defect in was.defects { listed[i] == defect })
+    and (every i, defect in was.defects { listed[i] == was.defect_after(action, defect) })
     and (if action is :defect(report) {
       listed[was.defects.size] == Defect { seq: revision, report, state: :open, fix: none }
     })
@@ -88,6 +90,14 @@ pub spec fn Lift.record_after(self, action: Action, at: Int) -> Int? {
   match action {
     :record(record) if record.test == @plan.tests[at].key => @revision + 1
     else => @records[at]
+  }
+}
+
+// What a successful action makes of one of the lift's defects (R15, R18).
+pub spec fn Lift.defect_after(self, action: Action, defect: Defect) -> Defect {
+  match action {
+    :fix(fix) if fix.defect == defect.seq => Defect { ..defect, state: :fixed, fix: @revision + 1 }
+    else => defect
   }
 }
 

@@ -21,6 +21,7 @@ pub table Refusal    | status: u16 {
   not_witnessable    | 409
   stale              | 409
   same_serial        | 409
+  not_open           | 409
   blocked            | 409
   has_history        | 409
   limit              | 409

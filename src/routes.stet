@@ -26,12 +26,13 @@ pub fn add(edit router: http.Router<Text>) {
   router.write("POST /lifts/:id/tests/:key/witness", witness)
   router.write("POST /lifts/:id/components/:key/replacements", replace_component)
   router.write("POST /lifts/:id/defects", raise)
+  router.write("POST /lifts/:id/defects/:seq/fixes", fix)
   router.write("POST /lifts/:id/handover", hand_over)
 }
 
-// Only plain decimal, with no sign or leading zeros, names a lift.
-fn lift_id(written: Str) -> Int {
-  if written.to_int() is some(id) and "{id}" == written { return id }
+// Only plain decimal, with no sign or leading zeros, names a lift or a defect.
+fn path_number(written: Str) -> Int {
+  if written.to_int() is some(number) and "{number}" == written { return number }
   fail Refusal.not_found.error()
 }
 
@@ -56,12 +57,12 @@ fn list(caller: SignedIn<Text>, request: Request, wanted: paging.Wanted) -> Resp
 }
 
 fn show(caller: SignedIn<Text>, request: Request, id: Str) -> Response {
-  number = lift_id(id)
+  number = path_number(id)
   database.read(request, state => replies.show(state, caller.id, number))
 }
 
 fn delete(caller: SignedIn<Text>, request: Request, id: Str) -> Response {
-  number = lift_id(id)
+  number = path_number(id)
   database.write(request, caller, (state, tx) => replies.delete(edit state, tx.user_id, number))
 }
 
@@ -71,18 +72,18 @@ fn history(
   id: Str,
   wanted: Later<paging.Wanted>,
 ) -> Response {
-  number = lift_id(id)
+  number = path_number(id)
   database.read(request, state => {
     replies.history(state, caller.id, number, () => wanted.read().start())
   })
 }
 
 fn record(caller: SignedIn<Text>, request: Request, id: Str, key: Key, body: Body) -> Response {
-  append(caller, request, lift_id(id), :record(key), body)
+  append(caller, request, path_number(id), :record(key), body)
 }
 
 fn witness(caller: SignedIn<Text>, request: Request, id: Str, key: Key, body: Body) -> Response {
-  append(caller, request, lift_id(id), :witness(key), body)
+  append(caller, request, path_number(id), :witness(key), body)
 }
 
 fn replace_component(
@@ -92,15 +93,19 @@ fn replace_component(
   key: Key,
   body: Body,
 ) -> Response {
-  append(caller, request, lift_id(id), :replacement(key), body)
+  append(caller, request, path_number(id), :replacement(key), body)
 }
 
 fn raise(caller: SignedIn<Text>, request: Request, id: Str, body: Body) -> Response {
-  append(caller, request, lift_id(id), :defect, body)
+  append(caller, request, path_number(id), :defect, body)
+}
+
+fn fix(caller: SignedIn<Text>, request: Request, id: Str, seq: Str, body: Body) -> Response {
+  append(caller, request, path_number(id), :fix(path_number(seq)), body)
 }
 
 fn hand_over(caller: SignedIn<Text>, request: Request, id: Str, body: Body) -> Response {
-  append(caller, request, lift_id(id), :handover, body)
+  append(caller, request, path_number(id), :handover, body)
 }
 
 fn append(

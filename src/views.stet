@@ -69,6 +69,7 @@ pub fn entry(seq: Int, shown: Entry) -> Text {
       .put("new_serial", replacement.new_serial)
     :handover(handover) => common.put("kind", "handover").put("revision", handover.revision)
     :defect(report) => with_report(common.put("kind", "defect"), report)
+    :fix(fix) => common.put("kind", "fix").put("defect", fix.defect)
   }
 
   whole.finish()
