@@ -2,8 +2,8 @@
 // reader looks for all of its required fields before it reads any.
 import json { Node }
 import ./entries {
-  Action, Fix, Handover, Note, Number, Record, Replacement, Report, Result, Serial, Severity,
-  Subject, Target, Verdict, Witness,
+  Action, Fix, Handover, Note, Number, Record, Replacement, Report, Result, Review, Serial,
+  Severity, Subject, Target, Verdict, Witness,
 }
 import ./lift { Name }
 import ./plan { DraftTest, Key, max_components, max_tests }
@@ -52,6 +52,7 @@ fn keys(node: Node?) -> List<Key> { items(node else return [], 0, 100).map(key) 
 fn key(node: Node) -> Key { valid(Key.of(text(node))) }
 fn number(node: Node) -> Number { valid(Number.of(valid(node.as_int()))) }
 fn serial(node: Node) -> Serial { valid(Serial.of(text(node))) }
+fn verdict(node: Node) -> Verdict { valid(Verdict.from_name(text(node))) }
 
 pub data NewEntry { action: Action, note: Note }
 
@@ -64,6 +65,7 @@ pub fn new_entry(target: Target, body: [u8]) -> NewEntry {
     :handover => :handover(handover(doc.root()))
     :defect => :defect(report(doc.root()))
     :fix(defect) => :fix(Fix { defect })
+    :review(defect) => :review(review(defect, doc.root()))
   }
 
   note = if doc.root().get("note") is some(node) { text(node) } else { "" }
@@ -78,8 +80,7 @@ fn record(test: Key, object: Node) -> Record {
 
 fn witness(test: Key, object: Node) -> Witness {
   require_fields(object, ["record", "verdict"])
-  verdict = valid(Verdict.from_name(text(object.at("verdict"))))
-  Witness { test, record: number(object.at("record")), verdict }
+  Witness { test, record: number(object.at("record")), verdict: verdict(object.at("verdict")) }
 }
 
 fn replacement(component_key: Key, object: Node) -> Replacement {
@@ -109,6 +110,11 @@ fn report(object: Node) -> Report {
   }
 
   Report { severity: valid(Severity.from_name(text(object.at("severity")))), subject }
+}
+
+fn review(defect: Int, object: Node) -> Review {
+  require_fields(object, ["fix", "verdict"])
+  Review { defect, fix: number(object.at("fix")), verdict: verdict(object.at("verdict")) }
 }
 
 // Repeated names and deep nesting are still JSON, and may be in a field that has to be ignored.

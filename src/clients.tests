@@ -105,6 +105,17 @@ pub fn fix(defect: Int, by: Str = "ann", id: Int = 1) -> Reply {
   client(by).post("/lifts/{id}/defects/{defect}/fixes", `{}`)
 }
 
+pub fn review(
+  defect: Int,
+  seq: Int,
+  verdict: Str = "accept",
+  by: Str = "bob",
+  id: Int = 1,
+) -> Reply {
+  body = json.object().put("fix", seq).put("verdict", verdict).finish()
+  client(by).post("/lifts/{id}/defects/{defect}/review", body)
+}
+
 pub fn hand_over(revision: Int, by: Str = "bob", id: Int = 1) -> Reply {
   client(by).post("/lifts/{id}/handover", json.object().put("revision", revision).finish())
 }

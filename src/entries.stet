@@ -25,6 +25,7 @@ pub data Replacement { component: Key, old_serial: Serial, new_serial: Serial }
 pub data Handover { revision: Number }
 pub data Report { severity: Severity, subject: Subject }
 pub data Fix { defect: Int }
+pub data Review { defect: Int, fix: Number, verdict: Verdict }
 
 pub type Action =
   | record(Record)
@@ -33,9 +34,17 @@ pub type Action =
   | handover(Handover)
   | defect(Report)
   | fix(Fix)
+  | review(Review)
 
 // As much of an action as its path gives, which is enough to say who may take it.
-pub type Target = record(Key) | witness(Key) | replacement(Key) | handover | defect | fix(Int)
+pub type Target =
+  | record(Key)
+  | witness(Key)
+  | replacement(Key)
+  | handover
+  | defect
+  | fix(Int)
+  | review(Int)
 
 pub fn Action.target(self) -> Target {
   match self {
@@ -45,6 +54,7 @@ pub fn Action.target(self) -> Target {
     :handover(_) => :handover
     :defect(_) => :defect
     :fix(fix) => :fix(fix.defect)
+    :review(review) => :review(review.defect)
   }
 }
 

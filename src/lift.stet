@@ -4,7 +4,7 @@ part promises
 import server/store
 import ./defects { Defect }
 import ./entries {
-  Action, Fix, Handover, Number, Record, Replacement, Serial, Subject, Target, Witness,
+  Action, Fix, Handover, Number, Record, Replacement, Review, Serial, Subject, Target, Witness,
 }
 import ./plan { Key, Plan, TestState, are_distinct }
 import ./refusals { Refusal }
@@ -156,6 +156,16 @@ pub fn Lift.step(edit self, caller: Str, action: Action) -> Outcome {
       @defects[at].state = :fixed
       @defects[at].fix = @revision
     }
+    :review(review) => {
+      at = defects.position(@defects, review.defect)
+      match review.verdict {
+        :accept => @defects[at].state = :closed
+        :reject => {
+          @defects[at].state = :open
+          @states = defects.void_covered(@plan, @states, @defects[at].report)
+        }
+      }
+    }
   }
 
   is_voided = List.filled_by(@states.size, at => @states[at] == :void and before[at] != :void)
@@ -177,6 +187,7 @@ fn Lift.refusal(self, caller: Str, action: Action) -> Refusal? {
     :handover(handover) => @handover_refusal(handover)
     :defect(_) => none
     :fix(fix) => @fix_refusal(fix)
+    :review(review) => @review_refusal(review)
   }
 
   by_rule else if @revision >= max_entries { :limit } else { none }
@@ -191,6 +202,7 @@ pub fn Lift.access_refusal(self, caller: Str, target: Target) -> Refusal? {
     :handover => (true, @team.inspectors.has(caller))
     :defect => (true, true)
     :fix(defect) => (@has_defect(defect), @team.installers.has(caller))
+    :review(defect) => (@has_defect(defect), @team.inspectors.has(caller))
   }
 
   if not exists or not @team.has(caller) {
@@ -250,6 +262,14 @@ fn Lift.has_subject(self, subject: Subject) -> Bool {
 // R18
 fn Lift.fix_refusal(self, fix: Fix) -> Refusal? {
   if @defects[defects.position(@defects, fix.defect)].state != :open { return :not_open }
+  none
+}
+
+// R19
+fn Lift.review_refusal(self, review: Review) -> Refusal? {
+  defect = @defects[defects.position(@defects, review.defect)]
+  if defect.state != :fixed { return :not_fixed }
+  if defect.fix != review.fix { return :stale }
   none
 }
 

@@ -4,7 +4,7 @@ import server/scenarios { Reply, anonymous }
 import server/two_worlds
 import ./clients {
   add_lift, client, fix, hand_over, outcome, pass_and_accept, plan_with, raise, record, refit,
-  shown_lift, with_server, witness,
+  review, shown_lift, with_server, witness,
 }
 
 with scenarios
@@ -15,6 +15,7 @@ fn take_lift_to(stage: Stage) -> Reply {
   if stage == :under_test {
     expect outcome(record("hold")) == "201"
     expect outcome(raise("major", component: "door")) == "201"
+    expect outcome(raise("minor")) == "201" and outcome(fix(3)) == "201"
   }
 
   if stage is :witnessed | :handed_over { pass_and_accept(["hold", "stop", "force"]) }
@@ -45,11 +46,14 @@ fn probe() {
     }
   }
 
-  for defect in 1..=3 { sent.push(fix(defect, by: "eve")) }
+  for defect in 1..=3 {
+    sent.push(fix(defect, by: "eve"))
+    for seq in [4, 5] { sent.push(review(defect, seq, by: "eve")) }
+  }
 
   for path in [
     "tests/hold/records", "tests/hold/witness", "components/brake/replacements", "handover",
-    "defects", "defects/2/fixes",
+    "defects", "defects/2/fixes", "defects/3/review",
   ] {
     for body in [
       "",

@@ -43,6 +43,9 @@ pub spec fn Lift.allows(self, caller: Str, action: Action) -> Bool {
       }
     :fix(fix) => @team.installers.has(caller)
       and any defect in @defects { defect.seq == fix.defect and defect.state == :open }
+    :review(review) => @team.inspectors.has(caller) and any defect in @defects {
+      defect.seq == review.defect and defect.state == :fixed and defect.fix == review.fix
+    }
   }
 }
 
@@ -93,15 +96,19 @@ pub spec fn Lift.record_after(self, action: Action, at: Int) -> Int? {
   }
 }
 
-// What a successful action makes of one of the lift's defects (R15, R18).
+// What a successful action makes of one of the lift's defects (R15, R18, R19).
 pub spec fn Lift.defect_after(self, action: Action, defect: Defect) -> Defect {
   match action {
     :fix(fix) if fix.defect == defect.seq => Defect { ..defect, state: :fixed, fix: @revision + 1 }
+    :review(review) if review.defect == defect.seq => Defect {
+      ..defect,
+      state: if review.verdict == :accept { :closed } else { :open },
+    }
     else => defect
   }
 }
 
-// The state that a successful action leaves a test in (R7, R9, R11, R12, R15).
+// The state that a successful action leaves a test in (R7, R9, R11, R12, R15, R19).
 pub spec fn Lift.state_after(self, action: Action, at: Int) -> TestState {
   require 0 <= at < @states.size
 
@@ -124,7 +131,14 @@ pub spec fn Lift.state_after(self, action: Action, at: Int) -> TestState {
     :replacement(replacement) if voiding.depends(@plan, at, :replaced(replacement.component)) =>
       voided
     :defect(report) if defects.covers(@plan, report, at) => voided
+    :review(review) if review.verdict == :reject and @is_covered_by(review.defect, at) => voided
     else => state
+  }
+}
+
+pub spec fn Lift.is_covered_by(self, seq: Int, at: Int) -> Bool {
+  any defect in @defects {
+    defect.seq == seq and defects.covers(@plan, defect.report, at)
   }
 }
 

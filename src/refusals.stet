@@ -22,6 +22,7 @@ pub table Refusal    | status: u16 {
   stale              | 409
   same_serial        | 409
   not_open           | 409
+  not_fixed          | 409
   blocked            | 409
   has_history        | 409
   limit              | 409

@@ -27,6 +27,7 @@ pub fn add(edit router: http.Router<Text>) {
   router.write("POST /lifts/:id/components/:key/replacements", replace_component)
   router.write("POST /lifts/:id/defects", raise)
   router.write("POST /lifts/:id/defects/:seq/fixes", fix)
+  router.write("POST /lifts/:id/defects/:seq/review", review)
   router.write("POST /lifts/:id/handover", hand_over)
 }
 
@@ -102,6 +103,10 @@ fn raise(caller: SignedIn<Text>, request: Request, id: Str, body: Body) -> Respo
 
 fn fix(caller: SignedIn<Text>, request: Request, id: Str, seq: Str, body: Body) -> Response {
   append(caller, request, path_number(id), :fix(path_number(seq)), body)
+}
+
+fn review(caller: SignedIn<Text>, request: Request, id: Str, seq: Str, body: Body) -> Response {
+  append(caller, request, path_number(id), :review(path_number(seq)), body)
 }
 
 fn hand_over(caller: SignedIn<Text>, request: Request, id: Str, body: Body) -> Response {

@@ -70,6 +70,11 @@ pub fn entry(seq: Int, shown: Entry) -> Text {
     :handover(handover) => common.put("kind", "handover").put("revision", handover.revision)
     :defect(report) => with_report(common.put("kind", "defect"), report)
     :fix(fix) => common.put("kind", "fix").put("defect", fix.defect)
+    :review(review) => common
+      .put("kind", "review")
+      .put("defect", review.defect)
+      .put("fix", review.fix)
+      .put("verdict", review.verdict.name)
   }
 
   whole.finish()
