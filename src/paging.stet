@@ -1,4 +1,4 @@
-// Both listings are sent a page at a time.
+// Every listing is sent a page at a time.
 import json
 import server/http
 

@@ -11,6 +11,7 @@ import ./state { State }
 pub type Call =
   | show
   | history(start: Int?)  // none for a bad `after`
+  | defects(start: Int?)
   | delete
   | check_access(Target)
   | append(Moment, NewEntry)
@@ -21,6 +22,9 @@ fn make(edit state: State, caller: Str, id: Int, call: Call) -> Outcome {
   match call {
     :show => :replied(replies.show(state, caller, id))
     :history(start) => :replied(replies.history(state, caller, id, () => {
+      start else fail Refusal.invalid_field.error()
+    }))
+    :defects(start) => :replied(replies.defects(state, caller, id, () => {
       start else fail Refusal.invalid_field.error()
     }))
     :delete => :replied(replies.delete(edit state, caller, id))

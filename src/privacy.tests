@@ -27,7 +27,9 @@ fn take_lift_to(stage: Stage) -> Reply {
 fn probe() {
   eve = client("eve")
   var sent: List<Reply> = [eve.delete("/lifts/1"), hand_over(0, by: "eve"), hand_over(6, by: "eve")]
-  for path in ["", "/history", "/history?after=1", "/history?after=x"] {
+  for path in [
+    "", "/history", "/history?after=1", "/history?after=x", "/defects", "/defects?after=x",
+  ] {
     sent.push(eve.get("/lifts/1{path}"))
   }
 

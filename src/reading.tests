@@ -1,8 +1,9 @@
-// Reading a lift, a list of lifts and a history.
+// Reading a lift, a list of lifts, a history and a list of defects.
 import json
 import server/scenarios
 import ./clients {
-  add_lift, client, has_fields, outcome, plan_with, record, usual_plan, with_server,
+  add_lift, client, fix, has_fields, outcome, plan_with, raise, record, review, usual_plan,
+  with_server,
 }
 
 with scenarios
@@ -103,5 +104,52 @@ test "a page has 100 entries, and `next` only if more follow" {
     expect full.int_at("entries.0.seq") == 2 and full.int_at("entries.99.seq") == 101
     expect has_fields(full, `{"next":null}`)
     expect client("bob").get("/lifts/1/history?after=9999999999").int_at("entries.size") == 0
+  })
+}
+
+test "a lift's members see all of its defects, each with its state and its latest fix" {
+  with_server(() => {
+    for _ in 0..2 { add_lift() }
+    _ = raise("major", id: 2)
+    expect json.equals(client("bob").get("/lifts/1/defects").body, `{"defects":[],"next":null}`)
+
+    _ = [raise("major", component: "brake"), raise("minor", test: "stop", by: "cy"), raise("major")]
+    _ = [fix(1), review(1, 4, "reject"), fix(1), review(1, 6), fix(2), review(2, 8, "reject")]
+    _ = [fix(3), raise("minor", by: "ann")]
+    for member in ["ann", "bob"] {
+      expect json.equals(client(member).get("/lifts/1/defects").body, """
+        \{"next":null,"defects":[
+          \{"seq":1,"by":"bob","note":"Slips","severity":"major","component":"brake","test":null,
+          "state":"closed","fix":6},
+          \{"seq":2,"by":"cy","note":"Slips","severity":"minor","component":null,"test":"stop",
+          "state":"open","fix":8},
+          \{"seq":3,"by":"bob","note":"Slips","severity":"major","component":null,"test":null,
+          "state":"fixed","fix":10},
+          \{"seq":11,"by":"ann","note":"Slips","severity":"minor","component":null,"test":null,
+          "state":"open","fix":null}]}
+        """)
+    }
+
+    expect outcome(client("eve").get("/lifts/1/defects?after=x")) == "404 not_found"
+    expect outcome(client("bob").get("/lifts/1/defects?after=x")) == "400 invalid_field"
+  })
+}
+
+test "a page has 100 defects, however many other entries lie among them" {
+  set_time_limit(120s)
+  with_server(() => {
+    add_lift()
+    for _ in 0..101 { _ = fix(raise("major").int_at("seq")) }
+
+    first = client("bob").get("/lifts/1/defects")
+    expect first.int_at("defects.size") == 100 and first.int_at("next") == 199
+    for after in [1, 2] {
+      full = client("bob").get("/lifts/1/defects?after={after}")
+      expect full.int_at("defects.0.seq") == 3 and full.int_at("defects.99.seq") == 201
+      expect has_fields(full, `{"next":null}`)
+    }
+
+    expect client("bob").get("/lifts/1/defects?after=9999999999").int_at("defects.size") == 0
+    expect client("bob").get("/lifts/1").int_at("defects.size") == 101
   })
 }

@@ -32,6 +32,19 @@ pub fn history(
   http.json(200, paging.page("entries", items))
 }
 
+pub fn defects(
+  state: State,
+  caller: Str,
+  id: Int,
+  start: fn() -> Int fails error.Error,
+) -> Response {
+  items = state.defects_for(caller, id, start, paging.items_to_read).map(((defect, entry)) => {
+    paging.Item { number: defect.seq, json: views.defect(defect, entry) }
+  })
+
+  http.json(200, paging.page("defects", items))
+}
+
 pub fn delete(edit state: State, caller: Str, id: Int) -> Response {
   state.delete_lift(caller, id)
   http.json(200, views.deleted(id))

@@ -22,6 +22,7 @@ pub fn add(edit router: http.Router<Text>) {
   router.read("GET /lifts/:id", show)
   router.write("DELETE /lifts/:id", delete)
   router.read("GET /lifts/:id/history", history)
+  router.read("GET /lifts/:id/defects", defects)
   router.write("POST /lifts/:id/tests/:key/records", record)
   router.write("POST /lifts/:id/tests/:key/witness", witness)
   router.write("POST /lifts/:id/components/:key/replacements", replace_component)
@@ -76,6 +77,18 @@ fn history(
   number = path_number(id)
   database.read(request, state => {
     replies.history(state, caller.id, number, () => wanted.read().start())
+  })
+}
+
+fn defects(
+  caller: SignedIn<Text>,
+  request: Request,
+  id: Str,
+  wanted: Later<paging.Wanted>,
+) -> Response {
+  number = path_number(id)
+  database.read(request, state => {
+    replies.defects(state, caller.id, number, () => wanted.read().start())
   })
 }
 

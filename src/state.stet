@@ -4,6 +4,7 @@ part invariants, rules
 import error
 import server/saved_state { Tx }
 import server/store
+import ./defects { Defect }
 import ./entries { Action, Entry, Note }
 import ./lift { Lift }
 import ./plan { Key, Plan }
@@ -73,6 +74,21 @@ pub fn State.entries_for(
   _ = @lift_for(caller, id)
   rows = @history.all().under(id).after((id, start())).limit(count)
   rows.map(row => (row.key().1, row.value()))
+}
+
+// The same for a lift's defects, each with the entry that raised it.
+pub fn State.defects_for(
+  self,
+  caller: Str,
+  id: Int,
+  start: fn() -> Int fails error.Error,
+  count: Size,
+) -> List<(Defect, Entry)> {
+  lift = @lift_for(caller, id)
+  after = start()
+  lift.defects.filter(defect => defect.seq > after).first_items(count).map(defect => {
+    (defect, @history.get((id, defect.seq)) else panic("an entry raised this defect"))
+  })
 }
 
 // How many lifts there may be, including those that were handed over.

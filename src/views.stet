@@ -1,6 +1,7 @@
 // The JSON that callers are sent.
 import json
 import time
+import ./defects { Defect }
 import ./entries { Entry, Report }
 import ./lift { Lift }
 import ./plan { Key }
@@ -78,6 +79,12 @@ pub fn entry(seq: Int, shown: Entry) -> Text {
   }
 
   whole.finish()
+}
+
+// `raised` is the entry that raised it.
+pub fn defect(shown: Defect, raised: Entry) -> Text {
+  common = json.object().put("seq", shown.seq).put("by", raised.by).put("note", raised.note)
+  with_report(common, shown.report).put("state", shown.state.name).int("fix", shown.fix).finish()
 }
 
 fn with_report(take fields: json.Writer, report: Report) -> json.Writer {
