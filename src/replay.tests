@@ -3,12 +3,27 @@
 // change only from the lift's history.
 import json { Json }
 import server/scenarios { Reply, kill, start }
-import ./clients { client, hand_over, has_fields, outcome, record, refit, with_server, witness }
+import ./clients {
+  client, fix, hand_over, has_fields, outcome, raise, record, refit, review, with_server, witness,
+}
 
 with scenarios
 
 data ModelComponent is Json { key: Text, serial: Text }
 data ModelTest is Json { key: Text, uses: List<Text>, after: List<Text> }
+
+data ModelDefect {
+  seq: Int,
+  by: Text,
+  note: Text,
+  severity: Text,
+  component: Text?,
+  test: Text?,
+  state: Text = "open",
+  fix: Int? = none,
+}
+
+ModelDefect is Json { writes_null = true }
 
 // One lift. Its first installer owns it.
 type Model {
@@ -19,6 +34,7 @@ type Model {
   states: Map<Text, Text>,
   serials: Map<Text, Text>,
   records: Map<Text, Int> = Map(),
+  defects: Map<Int, ModelDefect> = Map(),
   status: Text = "open",
   revision: Int = 0,
   entries: List<Text> = [],
@@ -45,6 +61,23 @@ fn Model.blocking(self) -> List<Text> {
   @tests.map(test => test.key).filter(key => @states[key] != "witnessed")
 }
 
+fn Model.covered(self, defect: ModelDefect) -> List<Text> {
+  if defect.severity == "minor" { return [] }
+  @tests.map(test => test.key).filter(key => {
+    (defect.component is some(part) and @depends(key, part))
+      or (defect.test is some(named) and (key == named or @follows(key, named)))
+  })
+}
+
+fn Model.holding(self, key: Str) -> List<Int> {
+  @defects.keys().filter(seq => @defects[seq].state == "open" and @covered(@defects[seq]).has(key))
+}
+
+fn Model.outstanding(self) -> List<Int> {
+  @defects.keys()
+    .filter(seq => @defects[seq].severity == "major" and @defects[seq].state != "closed")
+}
+
 fn Model.replay(edit self, entry: json.Node) {
   @revision += 1
   @entries.push(entry.json())
@@ -67,6 +100,31 @@ fn Model.replay(edit self, entry: json.Node) {
       part = entry.at("component").text()
       @serials[part] = entry.at("new_serial").text()
       reached = keys.filter(each => @depends(each, part))
+    }
+    "defect" => {
+      @defects[@revision] = ModelDefect {
+        seq: @revision,
+        by: entry.at("by").text(),
+        note: entry.at("note").text(),
+        severity: entry.at("severity").text(),
+        component: entry.at("component").opt_text(),
+        test: entry.at("test").opt_text(),
+      }
+
+      reached = @covered(@defects[@revision])
+    }
+    "fix" => {
+      seq = entry.at("defect").int()
+      @defects[seq] = ModelDefect { ..@defects[seq], state: "fixed", fix: @revision }
+    }
+    "review" => {
+      (seq, is_accepted) = (entry.at("defect").int(), entry.at("verdict").text() == "accept")
+      @defects[seq] = ModelDefect {
+        ..@defects[seq],
+        state: if is_accepted { "closed" } else { "open" },
+      }
+
+      if not is_accepted { reached = @covered(@defects[seq]) }
     }
     "handover" => @status = "handed_over"
     else => panic("an unknown kind")
@@ -116,6 +174,7 @@ fn Model.expect_shown(self) {
     .put("status", @status)
     .put("revision", @revision)
     .put("blocking", @blocking())
+    .put("defects", @outstanding())
   expect has_fields(@get(""), fields.finish())
 }
 
@@ -131,7 +190,11 @@ fn Model.refusal(self, by: Str, entitled: [Text], by_rule: [(Bool, Str)]) -> Tex
 // Checks a reply, and then catches up with the history.
 fn Model.check(edit self, reply: Reply, refusal: Text?) {
   expect outcome(reply) == (refusal else "201")
-  if refusal == "409 blocked" { expect reply.json_at("blocking") == json.encode(@blocking()) }
+  if refusal == "409 blocked" {
+    expect reply.json_at("blocking") == json.encode(@blocking())
+    expect reply.json_at("defects") == json.encode(@outstanding())
+  }
+
   if @is_deleted { return }
 
   history = json.parse(@get("/history?after={@revision}").body)
@@ -148,10 +211,15 @@ fn Model.check(edit self, reply: Reply, refusal: Text?) {
 fn Model.record(edit self, by: Str, key: Str, passes: Bool) {
   refusal = @refusal(by, @installers, [
     (@states[key] is "passed" | "witnessed", "already_passed"),
+    (not @holding(key).is_empty(), "held"),
     (not @test(key).after.all(each => @states[each] is "passed" | "witnessed"), "prerequisite"),
   ])
 
-  @check(record(key, if passes { "pass" } else { "fail" }, by, @id), refusal)
+  reply = record(key, if passes { "pass" } else { "fail" }, by, @id)
+  @check(reply, refusal)
+  if refusal == "409 held" {
+    expect reply.json_at("defects") == json.encode(@holding(key))
+  }
 }
 
 fn Model.witness(edit self, by: Str, key: Str, accepts: Bool, aim: Aim = :exact) {
@@ -173,11 +241,50 @@ fn Model.refit(edit self, by: Str, part: Str, is_stale: Bool, new_serial: Str) {
   @check(refit(part, old_serial, new_serial, by, @id), refusal)
 }
 
+// An empty key is left out.
+fn Model.raise(edit self, by: Str, severity: Str, part: Str, key: Str) {
+  is_planned = (part == "" or @serials.has(part)) and (key == "" or @states.has(key))
+  refusal: Text? = if @is_seen_by(by) and not is_planned {
+    "422 bad_target"
+  } else {
+    @refusal(by, @installers + @inspectors, [])
+  }
+
+  @check(raise(severity, part, key, by, @id), refusal)
+}
+
+fn Model.fix(edit self, by: Str, seq: Int) {
+  refusal: Text? = match @defects.get(seq) {
+    some(defect) => @refusal(by, @installers, [(defect.state != "open", "not_open")])
+    none => "404 not_found"
+  }
+
+  @check(fix(seq, by, @id), refusal)
+}
+
+fn Model.review(edit self, by: Str, seq: Int, accepts: Bool, aim: Aim = :exact) {
+  named = aim.at(@defects.get(seq)?.fix else 0)
+  refusal: Text? = match @defects.get(seq) {
+    some(defect) => @refusal(by, @inspectors, [
+      (defect.state != "fixed", "not_fixed"),
+      (defect.fix != named, "stale"),
+    ])
+    none => "404 not_found"
+  }
+
+  @check(review(seq, named, if accepts { "accept" } else { "reject" }, by, @id), refusal)
+}
+
+// With no defect to choose, this is a seq that names none.
+fn Model.defect_seq(self, pick: Pick) -> Int {
+  if @defects.is_empty() { pick } else { @defects.keys()[pick % @defects.size] }
+}
+
 fn Model.hand_over(edit self, by: Str, aim: Aim) {
   revision = aim.at(@revision)
   refusal = @refusal(by, @inspectors, [
     (revision != @revision, "stale"),
-    (not @blocking().is_empty(), "blocked"),
+    (not @blocking().is_empty() or not @outstanding().is_empty(), "blocked"),
   ])
   @check(hand_over(revision, by, @id), refusal)
 }
@@ -201,19 +308,27 @@ fn Aim.at(self, right: Int) -> Int {
   }
 }
 
-// Chooses a lift, a test or a component, counting round again if there are fewer.
+// Chooses a lift, a test, a component or a defect, counting round again if there are fewer.
 type Pick = Int where 0 <= it < 6
+
+// What a defect names. A stray key is one that some plans lack.
+type Named = component(Pick) | test(Pick) | stray_component(Pick) | stray_test(Pick) | neither
 
 type Call =
   | record(Pick, passes: Bool)
   | witness(Pick, accepts: Bool, Aim)
   | refit(Pick, is_stale: Bool, Serial)
+  | raise(is_minor: Bool, Named)
+  | fix(Pick)
+  | review(Pick, accepts: Bool, Aim)
   | hand_over(Aim)
   | delete
-  // Single calls seldom get far, so the rest take every test a stage further.
+  // Single calls seldom get far, so the rest take every test or defect a stage further.
   | pass_all
   | accept_all
   | pass_all_and_reject(Pick)
+  | close_all
+  | fix_retest_and_reject(Pick)
 
 // If no caller is given, it's someone who has the role.
 fn Model.make(edit self, call: Call, caller: Person? = none) {
@@ -225,6 +340,19 @@ fn Model.make(edit self, call: Call, caller: Person? = none) {
     :witness(pick, accepts, aim) => @witness(inspector, tests[pick % tests.size], accepts, aim)
     :refit(pick, is_stale, serial) =>
       @refit(installer, parts[pick % parts.size], is_stale, serial.name)
+    :raise(is_minor, named) => {
+      (part, key): (Str, Str) = match named {
+        :component(pick) => (parts[pick % parts.size], "")
+        :test(pick) => ("", tests[pick % tests.size])
+        :stray_component(pick) => (part_keys[pick % part_keys.size], "")
+        :stray_test(pick) => ("", test_keys[pick])
+        :neither => ("", "")
+      }
+
+      @raise(inspector, if is_minor { "minor" } else { "major" }, part, key)
+    }
+    :fix(pick) => @fix(installer, @defect_seq(pick))
+    :review(pick, accepts, aim) => @review(inspector, @defect_seq(pick), accepts, aim)
     :hand_over(aim) => @hand_over(inspector, aim)
     :delete => @delete(installer)
     :pass_all => for key in tests { @record(installer, key, true) }
@@ -232,6 +360,17 @@ fn Model.make(edit self, call: Call, caller: Person? = none) {
     :pass_all_and_reject(pick) => {
       @make(:pass_all, caller)
       @make(:witness(pick, false, :exact), caller)
+    }
+    :close_all => for seq in @outstanding() {
+      @fix(installer, seq)
+      @review(inspector, seq, true)
+    }
+    :fix_retest_and_reject(pick) => for each in [
+      Call.fix(pick),
+      :pass_all,
+      :review(pick, false, :exact),
+    ] {
+      @make(each, caller)
     }
   }
 }
@@ -291,7 +430,15 @@ type Steps = List<Step> where it.size <= 8
 
 // A call on one lift has to leave the others alone, and each person lists only their own.
 fn expect_all_shown(lifts: [Model]) {
-  for lift in lifts { lift.expect_shown() }
+  for lift in lifts {
+    lift.expect_shown()
+    if lift.is_deleted { continue }
+
+    last_page = lift.defects.values().last_items(100)
+    listed = lift.get("/defects?after={(last_page.first()?.seq else 1) - 1}")
+    expect is_only_page(listed, "defects", last_page.map(defect => json.encode(defect)))
+  }
+
   for person in Person.all {
     listed = lifts.filter(lift => lift.is_seen_by(person.name)).map(lift => lift.summary())
     expect is_only_page(client(person.name).get("/lifts"), "lifts", listed)
@@ -322,7 +469,7 @@ test "each lift is always its own history, replayed on its plan" (
     // Whatever came before, each lift can still be finished, and no entry has changed.
     for edit lift in lifts {
       if lift.is_deleted { continue }
-      for call in [Call.pass_all, :accept_all, :hand_over(:exact)] { lift.make(call) }
+      for call in [Call.close_all, :pass_all, :accept_all, :hand_over(:exact)] { lift.make(call) }
       expect lift.status == "handed_over"
       expect is_only_page(
         lift.get("/history?after={max(lift.revision - 100, 0)}"),
