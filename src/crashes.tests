@@ -2,7 +2,7 @@
 // full disk or a failed sync, at each write and sync in turn.
 import server/scenarios { power_loss, set_disk_fault, start }
 import ./clients {
-  add_lift, client, has_fields, outcome, pass_and_accept, refit, shown_lift, usual_plan,
+  add_lift, client, has_fields, outcome, pass_and_accept, raise, refit, shown_lift, usual_plan,
   with_server,
 }
 
@@ -27,6 +27,26 @@ test "a new serial, its voiding and its entry are saved together, or none of the
     } else {
       expect history.int_at("entries.size") == 4
       expect has_fields(lift, `{"revision":4,"blocking":["force"]}`)
+    }
+  })
+}
+
+test "a defect, its voiding and its entry are saved together, or none of them is" {
+  set_time_limit(120s)
+  with_server(() => {
+    add_lift()
+    pass_and_accept(["hold", "stop", "force"])
+    reply = simulate(() => raise("major", component: "brake"))
+    power_loss()
+    start([])
+
+    (lift, listed) = (shown_lift(), client("bob").get("/lifts/1/defects"))
+    if reply.end is :status(201) or listed.int_at("defects.size") > 0 {
+      expect listed.text_at("defects.0.note") == "Slips"
+      expect has_fields(lift, `{"revision":7,"blocking":["hold","stop"],"defects":[7]}`)
+    } else {
+      expect client("bob").get("/lifts/1/history").int_at("entries.size") == 6
+      expect has_fields(lift, `{"revision":6,"blocking":[],"defects":[]}`)
     }
   })
 }

@@ -2,8 +2,8 @@
 import tasks
 import server/scenarios
 import ./clients {
-  add_lift, client, hand_over, has_fields, outcome, pass_and_accept, record, refit, shown_lift,
-  usual_plan, with_server, witness,
+  add_lift, client, fix, hand_over, has_fields, outcome, pass_and_accept, raise, record, refit,
+  review, shown_lift, usual_plan, with_server, witness,
 }
 
 with scenarios
@@ -66,5 +66,49 @@ test "simultaneous calls get different ids, and only one of them replaces a seri
 
     expect replies.map(reply => reply.0).sorted() == [2, 3, 4]
     expect replies.map(reply => reply.1).sorted() == ["201", "409 stale", "409 stale"]
+  })
+}
+
+test "of a major defect and a handover that race, exactly one succeeds" {
+  set_time_limit(120s)
+  with_server(() => {
+    add_lift()
+    pass_and_accept(["hold", "stop", "force"])
+    outcomes = simulate(only: [], () => {
+      tasks.all(() => outcome(raise("major", by: "ann")), () => outcome(hand_over(6)))
+    })
+
+    expect outcomes is ("201", "409 stale") | ("409 handed_over", "201")
+  })
+}
+
+test "a run that races the rejection of a fix never outlives it" {
+  with_server(() => {
+    add_lift()
+    _ = [raise("major", component: "brake"), fix(1)]
+    (recorded, rejected) = simulate(only: [], () => {
+      tasks.all(() => outcome(record("hold")), () => review(1, 2, "reject").json_at("voided"))
+    })
+
+    expect (recorded, rejected, shown_lift().text_at("states.hold")) is ("201", `["hold"]`, "void")
+      | ("409 held", `[]`, "pending")
+  })
+}
+
+test "of two fixes of a defect that race one succeeds, and so does one of two reviews" {
+  with_server(() => {
+    add_lift()
+    _ = raise("major")
+    (fixes, reviews) = simulate(
+      only: [],
+      () => (
+        tasks.all(() => outcome(fix(1)), () => outcome(fix(1, by: "cy"))),
+        tasks.all(() => outcome(review(1, 2)), () => outcome(review(1, 2, "reject", by: "di"))),
+      ),
+    )
+
+    expect fixes is ("201", "409 not_open") | ("409 not_open", "201")
+    expect (reviews, shown_lift().json_at("defects")) is (("201", "409 not_fixed"), `[]`)
+      | (("409 not_fixed", "201"), `[1]`)
   })
 }
