@@ -328,7 +328,7 @@ type Call =
   | accept_all
   | pass_all_and_reject(Pick)
   | close_all
-  | fix_retest_and_reject(Pick)
+  | raise_fix_and_retest(Named, accepts: Bool?)  // none leaves the fix unreviewed
 
 // If no caller is given, it's someone who has the role.
 fn Model.make(edit self, call: Call, caller: Person? = none) {
@@ -365,12 +365,12 @@ fn Model.make(edit self, call: Call, caller: Person? = none) {
       @fix(installer, seq)
       @review(inspector, seq, true)
     }
-    :fix_retest_and_reject(pick) => for each in [
-      Call.fix(pick),
-      :pass_all,
-      :review(pick, false, :exact),
-    ] {
-      @make(each, caller)
+    :raise_fix_and_retest(named, accepts) => {
+      seq = @revision + 1
+      @make(:raise(false, named), caller)
+      @fix(installer, seq)
+      @make(:pass_all, caller)
+      if accepts is some(verdict) { @review(inspector, seq, verdict) }
     }
   }
 }
