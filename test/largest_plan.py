@@ -23,9 +23,9 @@ plan = {
 }
 
 
-def pass_and_accept_all(service):
+def pass_and_accept_all(service, lift_id=1):
     for key in tests:
-        path = f"/lifts/1/tests/{key}"
+        path = f"/lifts/{lift_id}/tests/{key}"
         run = service.expect(201, owner, "POST", f"{path}/records", {"result": "pass", "note": note})
         verdict = {"record": run["seq"], "verdict": "accept", "note": note}
         service.expect(201, inspector, "POST", f"{path}/witness", verdict)
@@ -51,3 +51,13 @@ with Service(installers + inspectors) as service:
     assert service.expect(200, inspector, "GET", "/lifts/1")["status"] == "handed_over"
     history = service.list_all(inspector, "/lifts/1/history", "entries")
     assert [entry["seq"] for entry in history] == list(range(1, 803))
+
+    # On another lift, a defect in the first test covers them all.
+    defect = {"severity": "major", "test": tests[0], "note": note}
+    service.expect(201, inspector, "POST", "/lifts/2/defects", defect)
+    held = service.expect(409, owner, "POST", f"/lifts/2/tests/{tests[-1]}/records", {"result": "pass"})
+    assert held == {"error": "held", "defects": [1]}
+    service.expect(201, owner, "POST", "/lifts/2/defects/1/fixes", {"note": note})
+    pass_and_accept_all(service, 2)
+    verdict = {"fix": 2, "verdict": "reject", "note": note}
+    assert service.expect(201, inspector, "POST", "/lifts/2/defects/1/review", verdict)["voided"] == tests
