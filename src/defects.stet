@@ -55,6 +55,10 @@ pub fn holding(plan: Plan, defects: [Defect], at: Size) -> List<Int> {
     }
   }
 
+  claim result.is_empty() == every defect in defects {
+    not (defect.state == :open and covers(plan, defect.report, at))
+  }
+
   if not defects.any(defect => defect.state == :open) { return [] }
 
   causes = voiding.causes(plan, at)

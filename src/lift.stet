@@ -122,6 +122,7 @@ pub fn Lift.step(edit self, caller: Str, action: Action) -> Outcome {
 
   if @refusal(caller, action) is some(refusal) { return :refused(refusal) }
 
+  proof seqs_ascend(self)
   before = copy @states
   @revision += 1
   match action {
@@ -169,6 +170,11 @@ pub fn Lift.step(edit self, caller: Str, action: Action) -> Outcome {
   }
 
   is_voided = List.filled_by(@states.size, at => @states[at] == :void and before[at] != :void)
+  prove every i, defect in (old self).defects {
+    @defects[i] == (old self).defect_after(action, defect)
+  }
+
+  prove every at, state in @states { state == (old self).state_after(action, at) }
   :done(@plan.keys_where(is_voided))
 }
 
@@ -176,6 +182,7 @@ pub fn Lift.step(edit self, caller: Str, action: Action) -> Outcome {
 fn Lift.refusal(self, caller: Str, action: Action) -> Refusal? {
   claim (result is none) == @allows(caller, action)
 
+  proof seqs_ascend(self)
   if @access_refusal(caller, action.target()) is some(refusal) { return refusal }
   if action is :defect(report) and not @has_subject(report.subject) { return :bad_target }
   if @status == :handed_over { return :handed_over }

@@ -178,3 +178,10 @@ pub proof fn handover_decision(lift: Lift, caller: Str, revision: Number) {
       and lift.is_all_witnessed()
       and lift.is_every_major_closed())
 }
+
+// A lift only compares each seq with the next, since its claims are tested whenever it's read.
+pub proof fn seqs_ascend(lift: Lift) {
+  claim every j, later in lift.defects {
+    every i in 0..j { lift.defects[i].seq < later.seq }
+  }
+}

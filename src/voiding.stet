@@ -70,14 +70,29 @@ pub fn causes(plan: Plan, at: Size) -> Set<Cause> {
 
   var found = Set<Cause>()
   for i, test in reverse plan.tests {
+    invariant accounts_for(plan, at, found, i)
+
     if i == at or found.has(:rejected(test.key)) {
-      found.add(:faulty(test.key))
-      for used in test.uses { found.add(:replaced(plan.components[used])) }
-      for earlier in test.after { found.add(:rejected(plan.tests[earlier].key)) }
+      spec before = found
+      add_touching(edit found, plan, i)
+      proof visit_accounts(plan, at, before, found, i)
     }
   }
 
   found
+}
+
+// Adds each cause that touches the test.
+fn add_touching(edit found: Set<Cause>, plan: Plan, at: Size) {
+  require at < plan.tests.size
+  claim every cause: Cause {
+    found.has(cause) == ((old found).has(cause) or is_touched(plan, at, cause))
+  }
+
+  test = plan.tests[at]
+  found.add(:faulty(test.key))
+  for used in test.uses { found.add(:replaced(plan.components[used])) }
+  for earlier in test.after { found.add(:rejected(plan.tests[earlier].key)) }
 }
 
 // Whether `after` is `before` with the cause's dependents voided, and nothing else changed.

@@ -44,3 +44,43 @@ proof fn lengthen(plan: Plan, chain: Chain, earlier: Int, at: Int, cause: Cause)
 
   prove leads(plan, Chain { tests: [at] + chain.tests }, at, cause)
 }
+
+// Whether `causes`, as it goes back through the plan, has found that `at` leads to this test.
+spec fn is_reached(plan: Plan, at: Int, found: Set<Cause>, test: Int) -> Bool {
+  0 <= test < plan.tests.size and (test == at or found.has(:rejected(plan.tests[test].key)))
+}
+
+// Whether the causes of `at` are those found, and those of the reached tests among the first
+// `left`.
+spec fn accounts_for(plan: Plan, at: Int, found: Set<Cause>, left: Int) -> Bool {
+  every cause: Cause {
+    depends(plan, at, cause)
+      == (found.has(cause) or any test in 0..left {
+        is_reached(plan, at, found, test) and depends(plan, test, cause)
+      })
+  }
+}
+
+// A reached test can be traded for the causes that touch it, and for its prerequisites.
+proof fn visit_accounts(plan: Plan, at: Int, before: Set<Cause>, after: Set<Cause>, test: Int) {
+  require is_reached(plan, at, before, test) and accounts_for(plan, at, before, test + 1)
+  require every cause: Cause {
+    after.has(cause) == (before.has(cause) or is_touched(plan, test, cause))
+  }
+
+  claim accounts_for(plan, at, after, test)
+
+  prove every earlier in 0..test {
+    is_reached(plan, at, after, earlier)
+      == (is_reached(plan, at, before, earlier) or is_prerequisite(plan, earlier, test))
+  }
+
+  prove every cause: Cause {
+    depends(plan, at, cause)
+      == (after.has(cause) or any earlier in 0..test {
+        is_reached(plan, at, after, earlier) and depends(plan, earlier, cause)
+      })
+  } by {
+    depends_by_one_step(plan, test, cause)
+  }
+}
