@@ -4,7 +4,9 @@ part of state
 
 pub proof fn empty_store_is_valid() { claim State {}.is_valid() }
 
-pub spec fn State.is_valid(self) -> Bool { @is_numbered() and @is_borne_out() }
+pub spec fn State.is_valid(self) -> Bool {
+  @is_numbered() and @is_borne_out() and @are_defects_borne_out()
+}
 
 // Whether no lift has an id that's yet to be given out, and the history has just each lift's
 // entries from 1 to its revision (R5, R6).
@@ -67,5 +69,85 @@ spec fn State.has_acceptance(self, id: Int, team: Team, test: Key, run: Int) -> 
       and witness.test == test
       and witness.record == run
       and witness.verdict == :accept
+  }
+}
+
+// Whether each lift has every defect that its history raised, with the fix and the state that the
+// history gives it.
+pub spec fn State.are_defects_borne_out(self) -> Bool {
+  every id: Int {
+    if @lifts.row(id) is some(lift) {
+      lift.is_retested()
+        and (if lift.status == :handed_over { lift.is_every_major_closed() })
+        and @has_no_lost_defect(id, lift)
+        and every defect in lift.defects { @bears_out(id, lift.team, defect) }
+    }
+  }
+}
+
+// Whether each defect that an entry raised is one of the lift's.
+spec fn State.has_no_lost_defect(self, id: Int, lift: Lift) -> Bool {
+  every seq: Int {
+    if @history.row((id, seq)) is some(entry) and entry.action is :defect(report) {
+      any defect in lift.defects { defect.seq == seq and defect.report == report }
+    }
+  }
+}
+
+spec fn State.bears_out(self, id: Int, team: Team, defect: Defect) -> Bool {
+  if defect.fix is some(fix) {
+    @is_latest_fix(id, team, defect.seq, fix)
+      and if defect.state == :closed { @has_accepted_fix(id, team, defect.seq, fix) }
+  }
+}
+
+// Whether entry `fix` is an installer's fix of the defect, and no later entry is another.
+spec fn State.is_latest_fix(self, id: Int, team: Team, defect: Int, fix: Int) -> Bool {
+  @history.row((id, fix)) is some(entry)
+    and team.installers.has(entry.by)
+    and entry.action is :fix(made)
+    and made.defect == defect
+    and every seq: Int {
+      if seq > fix and @history.row((id, seq)) is some(later) and later.action is :fix(other) {
+        other.defect != defect
+      }
+    }
+}
+
+// Whether an inspector, who installs nothing on this lift, has accepted that fix.
+spec fn State.has_accepted_fix(self, id: Int, team: Team, defect: Int, fix: Int) -> Bool {
+  any seq: Int {
+    @history.row((id, seq)) is some(entry)
+      and team.inspectors.has(entry.by)
+      and not team.installers.has(entry.by)
+      and entry.action is :review(review)
+      and review.defect == defect
+      and review.fix == fix
+      and review.verdict == :accept
+  }
+}
+
+// P8 and P9, worded from the history and not from the lift's own list of defects. If a lift was
+// handed over and entry `seq` raised a major defect, then an inspector accepted its latest fix, and
+// each test that it covers was witnessed on a passing run that came after that fix.
+pub proof fn no_major_defect_is_handed_over(state: State, id: Int, seq: Int) {
+  require state.is_valid()
+  claim if state.lifts.row(id) is some(lift)
+      and lift.status == :handed_over
+      and state.history.row((id, seq)) is some(entry)
+      and entry.action is :defect(report)
+      and report.severity == :major {
+    any fix: Int {
+      state.is_latest_fix(id, lift.team, seq, fix)
+        and state.has_accepted_fix(id, lift.team, seq, fix)
+        and every at, test in lift.plan.tests {
+          if defects.covers(lift.plan, report, at) {
+            lift.records[at] is some(run)
+              and run > fix
+              and state.has_pass(id, lift.team, test.key, run)
+              and state.has_acceptance(id, lift.team, test.key, run)
+          }
+        }
+    }
   }
 }

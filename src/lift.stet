@@ -60,6 +60,12 @@ pub fn Lift.blocking(self) -> List<Key> {
 
 // The seqs of the defects that stand in the way of a handover, ascending.
 pub fn Lift.blocking_defects(self) -> List<Int> {
+  claim every seq: Int {
+    result.has(seq) == any defect in @defects {
+      defect.seq == seq and defect.report.severity == :major and defect.state != :closed
+    }
+  }
+
   @defects.filter(defect => defect.blocks_handover()).map(defect => defect.seq)
 }
 
@@ -99,6 +105,9 @@ pub fn Lift.step(edit self, caller: Str, action: Action) -> Outcome {
   } else if @status == :handed_over {
     @is_all_witnessed() and @is_every_major_closed()
   }
+
+  // No run from before a major defect's latest fix goes on counting.
+  claim if (old self).is_retested() { @is_retested() }
 
   // No new part goes into service untested: a test that uses it has to be run again.
   claim every used, serial in @serials {

@@ -168,6 +168,21 @@ pub spec fn Lift.is_witnessed_in_order(self) -> Bool {
   }
 }
 
+// Whether each test that a defect covers stands as passed only on a run since its latest fix.
+pub spec fn Lift.is_retested(self) -> Bool {
+  every defect in @defects {
+    (if defect.state != :open { defect.fix is some(fix) and fix <= @revision })
+      and every at, state in @states {
+        if state is :passed | :witnessed and defects.covers(@plan, defect.report, at) {
+          defect.state != :open
+            and defect.fix is some(fix)
+            and @records[at] is some(run)
+            and run > fix
+        }
+      }
+  }
+}
+
 // P3
 pub proof fn handover_decision(lift: Lift, caller: Str, revision: Number) {
   claim (lift.refusal(caller, :handover(Handover { revision })) is none)

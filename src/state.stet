@@ -1,5 +1,5 @@
 // The stored data, and the ways to find and change it.
-part invariants, rules
+part invariants, rules, proofs/appending
 
 import error
 import server/saved_state { Tx }
@@ -167,13 +167,22 @@ pub fn State.append(
     @history.differs_only_at(old @history, (id, seq))
   }
 
+  claim if (old self).is_valid() { @is_valid() }
+
   var lift = @lift_for(by, id)
+  spec was = lift
   match lift.step(by, action) {
     :refused(refusal) => :refused(refusal)
     :done(voided) => {
       (seq, entry) = (lift.revision, Entry { by, at, note, action, voided })
+      spec saved_lift = lift
       @lifts.put(id, lift)
       @history.insert((id, seq), entry)
+      prove if (old self).is_valid() { @is_valid() } by {
+        tests_stay_borne_out(old self, self, id, was, saved_lift, entry)
+        defects_stay_borne_out(old self, self, id, was, saved_lift, entry)
+      }
+
       :added(seq, entry)
     }
   }

@@ -1,0 +1,51 @@
+// Lemmas which show that a new entry keeps the stored data valid.
+part of state
+
+// Whether `after` is `before` with one allowed entry, which makes `lift` of `was`.
+spec fn appends(before: State, after: State, id: Int, was: Lift, lift: Lift, entry: Entry) -> Bool {
+  before.lifts.row(id) == some(was)
+    and after.lifts.row(id) == some(lift)
+    and after.lifts.differs_only_at(before.lifts, id)
+    and before.history.row((id, lift.revision)) is none
+    and after.history.row((id, lift.revision)) == some(entry)
+    and after.history.differs_only_at(before.history, (id, lift.revision))
+    and was.allows(entry.by, entry.action)
+    and lift.follows(was, entry.action, entry.voided)
+}
+
+proof fn tests_stay_borne_out(
+  before: State,
+  after: State,
+  id: Int,
+  was: Lift,
+  lift: Lift,
+  entry: Entry,
+) {
+  require appends(before, after, id, was, lift, entry)
+  require before.is_numbered() and before.is_borne_out()
+  claim after.is_borne_out()
+}
+
+proof fn defects_stay_borne_out(
+  before: State,
+  after: State,
+  id: Int,
+  was: Lift,
+  lift: Lift,
+  entry: Entry,
+) {
+  require appends(before, after, id, was, lift, entry)
+  require before.is_numbered() and before.are_defects_borne_out() and lift.is_retested()
+  claim after.are_defects_borne_out()
+
+  prove after.has_no_lost_defect(id, lift)
+  prove every i in 0..was.defects.size { after.bears_out(id, lift.team, lift.defects[i]) }
+  prove every defect in lift.defects { after.bears_out(id, lift.team, defect) }
+  prove if lift.status == :handed_over { lift.is_every_major_closed() }
+  prove every other: Int {
+    if other != id and after.lifts.row(other) is some(kept) {
+      after.has_no_lost_defect(other, kept)
+        and every defect in kept.defects { after.bears_out(other, kept.team, defect) }
+    }
+  }
+}
