@@ -2,8 +2,9 @@
 
 An HTTP service where installers record a new lift's commissioning tests, and inspectors witness
 them. Replacing a component voids every test that depends on it, and the lift can't be handed over
-until those are repeated and witnessed again. [SPEC.md](SPEC.md) has the API, and
-[NOTES.md](NOTES.md) what was decided where that is silent.
+until those are repeated and witnessed again. Any member can raise a defect, and a major one voids the
+tests that it covers and holds up the handover until an inspector accepts its fix.
+[SPEC.md](SPEC.md) has the API, and [NOTES.md](NOTES.md) what was decided where that is silent.
 
 ## Running it
 
@@ -31,6 +32,9 @@ one `content-type: application/json`. A POST that has no content type, or a form
 gets 401 even with a good token, and so does any call with an `upgrade` header. The token goes in
 `authorization`, since one in a cookie signs nobody in.
 
+Data from a build that had no defects opens as it is. That build won't open it again once a defect has
+been raised, so take a backup if you may need to go back.
+
 ## What's proved
 
 ### The functions that decide
@@ -42,20 +46,24 @@ These hold for every plan and every lift.
 - Voiding makes each dependent test void unless it was pending, and changes no other (P2,
   `voiding.void`).
 - A handover is allowed exactly when an inspector names an open lift's current revision, that is
-  below 5,000, and every test is witnessed (P3, `handover_decision`).
-- A record, witness, replacement or handover succeeds exactly when the roles, R7 to R13 and the cap
-  on entries allow. A success raises the revision by one, and a refusal changes nothing. If witnessed
-  tests had only witnessed prerequisites, they still do (P4, `Lift.step`).
-- A success leaves the status, each serial, each test's state and each latest record as the rules
-  give them, and changes nothing else but the revision. It reports just the tests that became void,
-  in plan order. No step changes a lift that was handed over.
+  below 5,000, every test is witnessed and every major defect is closed (P3,
+  `handover_decision`).
+- A record, witness, replacement, defect, fix, review or handover succeeds exactly when the roles, R7
+  to R13, R15 to R19 and the cap on entries allow. A success raises the revision by one, and a
+  refusal changes nothing. If witnessed tests had only witnessed prerequisites, they still do (P4,
+  `Lift.step`).
+- A success leaves the status, each serial, each defect, each test's state and each latest record as
+  the rules give them, and changes nothing else but the revision. It reports just the tests that
+  became void, in plan order. No step changes a lift that was handed over.
+- The defects that hold a test are just the open ones that cover it (`defects.holding`), and a lift's
+  `defects` has just the major ones that aren't closed. That both lists ascend is only tested.
 - Once a serial changes, each test that uses that component is void or pending, so at least one test
   blocks the handover.
 - Only an inspector, who isn't one of the lift's installers, can make a test witnessed, and only by
   naming the record that the lift holds as that test's latest.
 - A team or a plan is accepted exactly when R1, R3 and R4 allow, and is then the one that was given.
-- A new lift is open, at revision 0, with every test pending and unrecorded. A lift's `blocking` has
-  just its tests that aren't witnessed, in plan order.
+- A new lift is open, at revision 0, with no defects and every test pending and unrecorded. A lift's
+  `blocking` has just its tests that aren't witnessed, in plan order.
 
 ### The stored data
 
@@ -77,13 +85,17 @@ These hold after any sequence of calls on a store that began empty:
 - A handed-over lift has every test witnessed. For each witnessed test, the history has an
   installer's record of a pass, an acceptance of that very run by an inspector who is no installer,
   and no replacement since that run of a component that the test depends on.
+- For each major defect in a handed-over lift's history, an inspector who is no installer accepted
+  its latest fix, and each test that it covers was witnessed on a passing run recorded after that fix
+  (P8, P9, `no_major_defect_is_handed_over`).
 - A lift's entries are numbered from 1 to its revision with no gap, and a lift that has any is never
   deleted.
 
 ### What an outsider is told
 
-If someone who isn't a member reads, changes or deletes a lift, or reads its history, they get one
-fixed `not_found` and nothing changes, whether or not it exists (`outsider_learns_nothing`).
+If someone who isn't a member reads, changes or deletes a lift, or reads its history or its defects,
+they get one fixed `not_found` and nothing changes, whether or not it exists
+(`outsider_learns_nothing`).
 
 ### Where the proofs stop
 
@@ -103,18 +115,22 @@ fixed `not_found` and nothing changes, whether or not it exists (`outsider_learn
   alone and quotes nothing from TOKENS.
 - That a call needs a known bearer token, and that on every route a host name, a cookie or an origin
   makes no difference, except that SPEC.md's forgeable calls get 401 and change nothing.
-- That `GET /lifts` has only the caller's lifts, paging, and the caps on lifts.
+- That `GET /lifts` has only the caller's lifts, what the list of defects shows, paging, and the
+  caps on lifts.
 - That the whole server sends an outsider the same bytes with and without a hidden lift, on every
   route, apart from a new lift's id.
-- That each lift, as it's shown, equals its replayed history (P5). Generated callers act on several
-  lifts, of up to six tests that share up to three components, against a separate model.
+- That each lift and its defects, as they're shown, equal its replayed history (P5). Generated callers
+  act on several lifts, of up to six tests that share up to three components, against a separate
+  model.
 - That changes survive kills, power losses and disk faults whole (P6), and that simultaneous calls
   act one at a time (P7), in simulation.
-- The largest plan, a full history and 50,000 lifts, on the built program, by the scripts in test/.
+- The largest plan, a full history, 4,997 defects and 50,000 lifts, on the built program, by the
+  scripts in test/.
 
 ## Where things are
 
-In src/, `team`, `plan`, `voiding`, `entries` and `lift` are the rules, and `promises` restates them
-for the proofs. `state` is what's saved, `rules` says how that may change, and `invariants` what's
-always true of it. `routes`, `replies`, `bodies`, `paging`, `views` and `failures` are the HTTP side,
-`refusals` lists the error words, and `privacy` is the proof about outsiders. `tokens` reads TOKENS.
+In src/, `team`, `plan`, `voiding`, `entries`, `defects` and `lift` are the rules, and `promises`
+restates them for the proofs. `state` is what's saved, `rules` says how that may change, and
+`invariants` what's always true of it. `routes`, `replies`, `bodies`, `paging`, `views` and `failures`
+are the HTTP side, `refusals` lists the error words, and `privacy` is the proof about outsiders.
+`tokens` reads TOKENS, and proofs/ has lemmas.

@@ -167,6 +167,7 @@ pub fn State.append(
     @history.differs_only_at(old @history, (id, seq))
   }
 
+  // `State.rules` asks this of every change, and the lemmas below show it for this one.
   claim if (old self).is_valid() { @is_valid() }
 
   var lift = @lift_for(by, id)
