@@ -1,14 +1,19 @@
 # Notes
 
 ## Open questions
-None.
+1. May an installer who becomes an inspector judge their own earlier work? The ticket on teams gives
+   each member their new role, but doesn't name rule 4, so that rule stands. The change of team
+   succeeds, and witnessing one's own run gets 403 `forbidden`, whatever the verdict (R22). If that
+   person is the only inspector, the owner has to name another before the run can be witnessed.
+2. Does rule 4 cover the review of one's own fix? It's taken to, since a fix has always needed a
+   second person to close it. So that review is refused in the same way.
 
 ## Rules that must always hold
 1. A lift is never handed over until every test is witnessed, and nothing changes it afterward.
 2. Replacing a component voids every test that depends on it, however indirectly, and no other.
 3. An inspector's acceptance counts only for the run that they named, and only once that test's
    prerequisites are witnessed.
-4. Nobody witnesses their own work.
+4. Nobody witnesses their own work, whether it's a run or a fix, even after a change of role.
 5. Only a lift's members can see it, or learn that it exists, beyond what ids, the cap on lifts and
    timing give away (R2).
 6. The history tells the whole story: each change adds one entry, no entry is ever altered, and a
@@ -20,13 +25,17 @@ None.
     fix.
 11. A test that a major defect covers counts toward handover only on a run recorded after that
     defect's latest fix.
+12. Only a lift's current owner changes its team, and each change is in its history.
+13. A change of team leaves every test's state, latest record, serial and defect as it was.
+14. Someone who has been taken off a lift is an outsider to it, until they're put back.
 
 ## Other rules that a user would notice
 - If a JSON object repeats a name, the last value counts.
 - A body that begins with a byte-order mark is `bad_json`.
 - An `after` parameter that's empty or given twice is `invalid_field`.
-- A name in a member list that isn't in TOKENS is `bad_team`, even if it's empty. A malformed key in
-  `uses` or `after` is `invalid_field`.
+- A name in a member list that isn't in TOKENS is `bad_team`, even if it's empty or is already on
+  the team. So is an empty `owner`. A malformed key in `uses` or `after` is `invalid_field`.
+- A change of team is history, so a lift can't be deleted after one.
 - A minor defect that isn't closed at the handover stays as it is, since that lift can't be changed.
 - An `idempotency-key` header is ignored, so a repeated call runs again.
 - A GET route also answers HEAD.
