@@ -8,7 +8,7 @@ import ./entries {
 import ./lift { Name }
 import ./plan { DraftTest, Key, max_components, max_tests }
 import ./refusals { Refusal }
-import ./team { Names }
+import ./team { Names, Team }
 
 pub data Component { key: Key, serial: Serial }
 
@@ -56,7 +56,8 @@ fn verdict(node: Node) -> Verdict { valid(Verdict.from_name(text(node))) }
 
 pub data NewEntry { action: Action, note: Note }
 
-pub fn new_entry(target: Target, body: [u8]) -> NewEntry {
+// `by` is the caller, and `callers` is everyone who has a token.
+pub fn new_entry(target: Target, body: [u8], by: Str, callers: [Text]) -> NewEntry {
   doc = parse(body)
   action: Action = match target {
     :record(test) => :record(record(test, doc.root()))
@@ -66,11 +67,13 @@ pub fn new_entry(target: Target, body: [u8]) -> NewEntry {
     :defect => :defect(report(doc.root()))
     :fix(defect) => :fix(Fix { defect })
     :review(defect) => :review(review(defect, doc.root()))
+    :team => :team(new_team(doc.root(), by, callers))
   }
 
-  note = if doc.root().get("note") is some(node) { text(node) } else { "" }
-  NewEntry { action, note: valid(Note.of(note)) }
+  NewEntry { action, note: note(doc.root()) }
 }
+
+fn note(object: Node) -> Note { valid(Note.of(text(object.get("note") else return ""))) }
 
 fn record(test: Key, object: Node) -> Record {
   require_fields(object, ["result"])
@@ -115,6 +118,15 @@ fn report(object: Node) -> Report {
 fn review(defect: Int, object: Node) -> Review {
   require_fields(object, ["fix", "verdict"])
   Review { defect, fix: number(object.at("fix")), verdict: verdict(object.at("verdict")) }
+}
+
+// Only the owner may change a team, so the owner that it defaults to is the caller.
+fn new_team(object: Node, by: Str, callers: [Text]) -> Team {
+  require_fields(object, ["installers", "inspectors"])
+  (installers, inspectors) = (names(object.at("installers")), names(object.at("inspectors")))
+  owner: Text = if object.get("owner") is some(node) { text(node) } else { by }
+  _ = note(object)  // An invalid note outranks a bad team.
+  Team.of(owner, installers, inspectors, callers) else fail Refusal.bad_team.error()
 }
 
 // Repeated names and deep nesting are still JSON, and may be in a field that has to be ignored.

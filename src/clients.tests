@@ -116,6 +116,18 @@ pub fn review(
   client(by).post("/lifts/{id}/defects/{defect}/review", body)
 }
 
+pub fn change_team(
+  installers: [Text],
+  inspectors: [Text],
+  owner: Str? = none,
+  by: Str = "ann",
+  id: Int = 1,
+) -> Reply {
+  var body = json.object().put("installers", installers).put("inspectors", inspectors)
+  if owner is some(name) { body = body.put("owner", name) }
+  client(by).post("/lifts/{id}/team", body.finish())
+}
+
 pub fn hand_over(revision: Int, by: Str = "bob", id: Int = 1) -> Reply {
   client(by).post("/lifts/{id}/handover", json.object().put("revision", revision).finish())
 }

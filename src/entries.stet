@@ -1,5 +1,6 @@
 // What a member can do to a lift, and how its history keeps that.
 import ./plan { Key }
+import ./team { Team }
 
 pub type Serial = Text where 1 <= it.char_count() <= 100
 pub type Note = Text where it.char_count() <= 2_000
@@ -35,6 +36,7 @@ pub type Action =
   | defect(Report)
   | fix(Fix)
   | review(Review)
+  | team(Team)
 
 // As much of an action as its path gives, which is enough to say who may take it.
 pub type Target =
@@ -45,6 +47,7 @@ pub type Target =
   | defect
   | fix(Int)
   | review(Int)
+  | team
 
 pub fn Action.target(self) -> Target {
   match self {
@@ -55,6 +58,7 @@ pub fn Action.target(self) -> Target {
     :defect(_) => :defect
     :fix(fix) => :fix(fix.defect)
     :review(review) => :review(review.defect)
+    :team(_) => :team
   }
 }
 

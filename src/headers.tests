@@ -28,6 +28,7 @@ const calls: List<(Str, Str, Str, Str, Str)> = [
   ("bob", "POST", "/lifts/2/defects", `{"severity":"major","note":"Slips"}`, "201"),
   ("ann", "POST", "/lifts/2/defects/4/fixes", `{}`, "201"),
   ("bob", "POST", "/lifts/2/defects/4/review", `{"fix":5,"verdict":"accept"}`, "201"),
+  ("ann", "POST", "/lifts/2/team", `{"installers":["ann"],"inspectors":["bob"]}`, "201"),
   ("bob", "GET", "/lifts/2/defects", "", "200"),
   ("bob", "GET", "/lifts/2/history", "", "200"),
   ("eve", "DELETE", "/lifts/2", "", "404 not_found"),

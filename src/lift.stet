@@ -96,7 +96,7 @@ pub fn Lift.step(edit self, caller: Str, action: Action) -> Outcome {
   claim if (old self).is_witnessed_in_order() { @is_witnessed_in_order() }
 
   // All that a success does, and what it reports as voided.
-  claim @team == old @team and @plan == old @plan
+  claim @plan == old @plan and (@team == old @team or action is :team(_))
   claim if result is :done(voided) { @follows(old self, action, voided) }
 
   // No lift is handed over with a test or a major defect outstanding, or changed afterward.
@@ -176,6 +176,7 @@ pub fn Lift.step(edit self, caller: Str, action: Action) -> Outcome {
         }
       }
     }
+    :team(team) => @team = team
   }
 
   is_voided = List.filled_by(@states.size, at => @states[at] == :void and before[at] != :void)
@@ -201,7 +202,7 @@ fn Lift.refusal(self, caller: Str, action: Action) -> Refusal? {
     :witness(witness) => @witness_refusal(witness)
     :replacement(replacement) => @replacement_refusal(replacement)
     :handover(handover) => @handover_refusal(handover)
-    :defect(_) => none
+    :defect(_) | :team(_) => none
     :fix(fix) => @fix_refusal(fix)
     :review(review) => @review_refusal(review)
   }
@@ -219,6 +220,7 @@ pub fn Lift.access_refusal(self, caller: Str, target: Target) -> Refusal? {
     :defect => (true, true)
     :fix(defect) => (@has_defect(defect), @team.installers.has(caller))
     :review(defect) => (@has_defect(defect), @team.inspectors.has(caller))
+    :team => (true, caller == @team.owner)
   }
 
   if not exists or not @team.has(caller) {

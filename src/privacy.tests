@@ -3,8 +3,8 @@
 import server/scenarios { Reply, anonymous }
 import server/two_worlds
 import ./clients {
-  add_lift, client, fix, hand_over, outcome, pass_and_accept, plan_with, raise, record, refit,
-  review, shown_lift, with_server, witness,
+  add_lift, change_team, client, fix, hand_over, outcome, pass_and_accept, plan_with, raise, record,
+  refit, review, shown_lift, with_server, witness,
 }
 
 with scenarios
@@ -15,7 +15,8 @@ fn take_lift_to(stage: Stage) -> Reply {
   if stage == :under_test {
     expect outcome(record("hold")) == "201"
     expect outcome(raise("major", component: "door")) == "201"
-    expect outcome(raise("minor")) == "201" and outcome(fix(3)) == "201"
+    minor = raise("minor")
+    expect outcome(minor) == "201" and outcome(fix(minor.int_at("seq"))) == "201"
   }
 
   if stage is :witnessed | :handed_over { pass_and_accept(["hold", "stop", "force"]) }
@@ -48,14 +49,16 @@ fn probe() {
     }
   }
 
-  for defect in 1..=3 {
+  for defect in 1..=4 {
     sent.push(fix(defect, by: "eve"))
     for seq in [4, 5] { sent.push(review(defect, seq, by: "eve")) }
   }
 
+  for owner in ["eve", "zed"] { sent.push(change_team(["eve"], ["bob"], owner, by: "eve")) }
+
   for path in [
     "tests/hold/records", "tests/hold/witness", "components/brake/replacements", "handover",
-    "defects", "defects/2/fixes", "defects/3/review",
+    "defects", "defects/2/fixes", "defects/3/review", "team",
   ] {
     for body in [
       "",
@@ -104,5 +107,20 @@ test "a member of another lift can't tell a lift from one that was deleted" {
     probe()
     _ = client("eve").post("/lifts", eves_plan)
     worlds.also_get(["/lifts?after=0", "/lifts?after=1", "/lifts/2", "/lifts/2/history"])
+  })
+}
+
+test "someone who was taken off a lift can't tell what has become of it" {
+  set_time_limit(120s)
+  two_worlds.run(with_server, worlds => {
+    add_lift()
+    expect outcome(change_team(["eve"], ["bob"], "eve")) == "201"
+    expect outcome(change_team(["ann"], ["bob"], "ann", by: "eve")) == "201"
+    _ = worlds.secretly(owner: client("ann"), outsiders: [client("eve")], () => {
+      take_lift_to(:under_test)
+    })
+
+    probe()
+    _ = client("eve").post("/lifts", plan_with("installers", `["eve"]`))
   })
 }

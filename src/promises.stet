@@ -10,7 +10,7 @@ pub fn Lift.is_untouched(self) -> Bool {
     and @defects.is_empty()
 }
 
-// Whether the roles, R7 to R13, R15 to R19 and the cap on entries allow the action.
+// Whether the roles, R7 to R13, R15 to R20 and the cap on entries allow the action.
 pub spec fn Lift.allows(self, caller: Str, action: Action) -> Bool {
   @status == :open and @revision < 5_000 and match action {
     :record(record) => @team.installers.has(caller) and any at, test in @plan.tests {
@@ -46,6 +46,7 @@ pub spec fn Lift.allows(self, caller: Str, action: Action) -> Bool {
     :review(review) => @team.inspectors.has(caller) and any defect in @defects {
       defect.seq == review.defect and defect.state == :fixed and defect.fix == review.fix
     }
+    :team(_) => caller == @team.owner
   }
 }
 
@@ -56,7 +57,7 @@ pub spec fn Lift.follows(self, was: Lift, action: Action, voided: [Key]) -> Bool
   Lift { name, team, plan, serials, states, records, status, revision, defects: listed } = self
 
   name == was.name
-    and team == was.team
+    and team == (if action is :team(new_team) { new_team } else { was.team })
     and plan == was.plan
     and revision == was.revision + 1
     and status == (if action is :handover(_) { :handed_over } else { was.status })

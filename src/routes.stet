@@ -29,6 +29,7 @@ pub fn add(edit router: http.Router<Text>) {
   router.write("POST /lifts/:id/defects", raise)
   router.write("POST /lifts/:id/defects/:seq/fixes", fix)
   router.write("POST /lifts/:id/defects/:seq/review", review)
+  router.write("POST /lifts/:id/team", change_team)
   router.write("POST /lifts/:id/handover", hand_over)
 }
 
@@ -122,6 +123,10 @@ fn review(caller: SignedIn<Text>, request: Request, id: Str, seq: Str, body: Bod
   append(caller, request, path_number(id), :review(path_number(seq)), body)
 }
 
+fn change_team(caller: SignedIn<Text>, request: Request, id: Str, body: Body) -> Response {
+  append(caller, request, path_number(id), :team, body)
+}
+
 fn hand_over(caller: SignedIn<Text>, request: Request, id: Str, body: Body) -> Response {
   append(caller, request, path_number(id), :handover, body)
 }
@@ -137,7 +142,8 @@ fn append(
   // it. The change checks the caller again.
   database.read(request, state => replies.check_access(state, caller.id, id, target))
 
-  new = bodies.new_entry(target, body.bytes)
+  callers = settings.Given<Callers>.get()
+  new = bodies.new_entry(target, body.bytes, caller.id, callers.names)
   database.write(request, caller, (state, tx) => {
     replies.append(edit state, tx.user_id, id, tx.now, new)
   })

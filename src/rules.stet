@@ -66,7 +66,11 @@ pub State is saved_state.Stored {
     kept_owner = tx.keeps_rule("only its owner deletes a lift", is_by_owner)
     proved require kept_owner
 
-    is_own = lifts.all_new_values(before.lifts, lift => lift.team.owner, name => name == tx.user_id)
+    is_own = lifts.all_changes(before.lifts, (_, old_lift, new_lift) => {
+      (none, some(lift)) = (old_lift, new_lift) else return true
+      lift.team.owner == tx.user_id
+    })
+
     kept_own = tx.keeps_rule("its creator owns a new lift", is_own)
     proved require kept_own
 

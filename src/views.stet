@@ -5,6 +5,7 @@ import ./defects { Defect }
 import ./entries { Entry, Report }
 import ./lift { Lift }
 import ./plan { Key }
+import ./team { Team }
 
 pub fn lift(id: Int, shown: Lift) -> Text {
   var components = List<Text>()
@@ -22,10 +23,7 @@ pub fn lift(id: Int, shown: Lift) -> Text {
     records = records.int(test.key, shown.records[at])
   }
 
-  summary_fields(id, shown)
-    .put("owner", shown.team.owner)
-    .put("installers", shown.team.installers)
-    .put("inspectors", shown.team.inspectors)
+  with_team(summary_fields(id, shown), shown.team)
     .raw_list("components", components)
     .raw_list("tests", tests)
     .object("states", states)
@@ -43,6 +41,13 @@ fn summary_fields(id: Int, shown: Lift) -> json.Writer {
     .put("name", shown.name)
     .put("status", shown.status.name)
     .put("revision", shown.revision)
+}
+
+fn with_team(take fields: json.Writer, team: Team) -> json.Writer {
+  fields
+    .put("owner", team.owner)
+    .put("installers", team.installers)
+    .put("inspectors", team.inspectors)
 }
 
 pub fn deleted(id: Int) -> Text { json.object().put("deleted", id).finish() }
@@ -76,6 +81,7 @@ pub fn entry(seq: Int, shown: Entry) -> Text {
       .put("defect", review.defect)
       .put("fix", review.fix)
       .put("verdict", review.verdict.name)
+    :team(team) => with_team(common.put("kind", "team"), team)
   }
 
   whole.finish()
