@@ -127,6 +127,16 @@ spec fn State.has_accepted_fix(self, id: Int, team: Team, defect: Int, fix: Int)
   }
 }
 
+// Whether the run or the fix that the action judges, if any, was someone else's (R22).
+pub spec fn State.is_impartial(self, id: Int, by: Str, action: Action) -> Bool {
+  (if action is :witness(witness) { not @is_by(id, witness.record, by) })
+    and if action is :review(review) { not @is_by(id, review.fix, by) }
+}
+
+spec fn State.is_by(self, id: Int, seq: Int, name: Str) -> Bool {
+  @history.row((id, seq)) is some(entry) and entry.by == name
+}
+
 // P8 and P9, worded from the history and not from the lift's own list of defects. If a lift was
 // handed over and entry `seq` raised a major defect, then an inspector accepted its latest fix, and
 // each test that it covers was witnessed on a passing run that came after that fix.

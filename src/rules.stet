@@ -58,6 +58,14 @@ pub State is saved_state.Stored {
     kept_signed = tx.keeps_rule("an entry says who really made it, and when", is_signed)
     proved require kept_signed
 
+    is_impartial = history.all_changes(before.history, ((id, _), _, new_entry) => {
+      entry = new_entry else return true
+      not before.is_own_work(id, entry.by, entry.action)
+    })
+
+    kept_impartial = tx.keeps_rule("nobody witnesses or reviews their own work", is_impartial)
+    proved require kept_impartial
+
     is_by_owner = lifts.all_changes(before.lifts, (_, old_lift, new_lift) => {
       (some(was), none) = (old_lift, new_lift) else return true
       was.team.owner == tx.user_id

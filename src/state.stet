@@ -130,6 +130,18 @@ pub fn State.delete_lift(edit self, caller: Str, id: Int) {
   @lifts.remove(id)
 }
 
+// Whether the action gives a verdict on a run or a fix of the caller's own (R22). Only the history
+// knows who made those.
+fn State.is_own_work(self, id: Int, by: Str, action: Action) -> Bool {
+  seq = match action {
+    :witness(witness) => witness.record
+    :review(review) => review.fix
+    else => return false
+  }
+
+  @history.get((id, seq)) is some(work) and work.by == by
+}
+
 pub type Appended = added(Int, Entry) | refused(Refusal)
 
 // Takes an action, and saves the changed lift together with its new entry.
@@ -144,7 +156,9 @@ pub fn State.append(
   // It adds an entry whenever the rules allow the action, and otherwise changes nothing.
   claim succeeds == (old self).is_member(by, id)
   claim (succeeds and result is :added(_, _))
-    == ((old @lifts).row(id) is some(was) and was.allows(by, action))
+    == ((old @lifts).row(id) is some(was)
+      and was.allows(by, action)
+      and (old self).is_impartial(id, by, action))
   claim if fails or result is :refused(_) { identical(self, old self) }
 
   // The entry is the one that was asked for, and the saved lift is what it makes of the old one.
@@ -174,6 +188,7 @@ pub fn State.append(
   spec was = lift
   match lift.step(by, action) {
     :refused(refusal) => :refused(refusal)
+    :done(_) if @is_own_work(id, by, action) => :refused(:forbidden)
     :done(voided) => {
       (seq, entry) = (lift.revision, Entry { by, at, note, action, voided })
       spec saved_lift = lift

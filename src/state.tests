@@ -3,12 +3,15 @@
 import error
 import ./entries { Handover, Record, Replacement, Serial, Witness }
 import ./plan { DraftTest, Key, Plan }
-import ./team { Team }
+import ./team { Names, Team }
+
+fn team_of(owner: Str, installers: Names = ["ann", "cy"], inspectors: Names = ["bob"]) -> Team {
+  Team.of(owner, installers, inspectors, ["ann", "bob", "cy"]) else panic("a valid team")
+}
 
 fn new_lift(owner: Str = "ann") -> Lift {
-  team = Team.of(owner, ["ann", "cy"], ["bob"], ["ann", "bob", "cy"]) else panic("a valid team")
   plan = Plan.of(["brake"], [DraftTest { key: "hold", uses: ["brake"] }]) else panic("a valid plan")
-  Lift("Block A", team, plan, ["B1"])
+  Lift("Block A", team_of(owner), plan, ["B1"])
 }
 
 // The first rule that a change by this caller breaks.
@@ -124,6 +127,19 @@ test "an entry says who really made it, and when" {
   expect broken_rule(before, "cy", state => state.act("ann", failed_run)) == rule
   expect broken_rule(before, "ann", state => state.act("ann", failed_run, Moment.epoch() + 1s))
     == rule
+}
+
+test "nobody witnesses their own work" {
+  var before = state_with_an_entry()
+  before.act("ann", passed_run)
+  before.act("ann", :team(team_of("cy", ["cy"], ["ann", "bob"])))
+
+  acceptance: Action = :witness(Witness { test: "hold", record: 2, verdict: :accept })
+  expect broken_rule(before, "bob", state => state.act("bob", acceptance)) is none
+  expect broken_rule(before, "ann", state => {
+    state.act_silently(acceptance)
+    state.history.insert((1, 4), entry_of("ann", acceptance))
+  }) == "nobody witnesses or reviews their own work"
 }
 
 test "a lift is only deleted by its owner, and never once it has a history" {

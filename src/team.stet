@@ -9,7 +9,7 @@ pub type Team {
   pub readonly inspectors: Names,
 }
   claim @installers.has(@owner)
-  // So nobody witnesses their own work.
+  // Nobody has both roles at once.
   claim every name in @installers { not @inspectors.has(name) }
 
 pub Team is store.Row
