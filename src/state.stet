@@ -94,6 +94,11 @@ pub fn State.defects_for(
 // How many lifts there may be, including those that were handed over.
 pub data Caps { per_owner: Int = 2_000, in_all: Int = 50_000 }
 
+// Whether this caller owns as many lifts as one may.
+fn State.is_at_cap(self, name: Text, caps: Caps) -> Bool {
+  @lifts.count_by(it => it.owner, name) >= caps.per_owner
+}
+
 // Returns the new lift's id.
 pub fn State.add_lift(edit self, take lift: Lift, caps: Caps = Caps {}) -> Int {
   claim if fails { identical(self, old self) }
@@ -105,8 +110,9 @@ pub fn State.add_lift(edit self, take lift: Lift, caps: Caps = Caps {}) -> Int {
       and identical(@history, old @history)
   }
 
-  owned = @lifts.count_by(it => it.owner, lift.team.owner)
-  if owned >= caps.per_owner or @lifts.size() >= caps.in_all { fail Refusal.limit.error() }
+  if @is_at_cap(lift.team.owner, caps) or @lifts.size() >= caps.in_all {
+    fail Refusal.limit.error()
+  }
 
   @last_id += 1
   @lifts.insert(@last_id, lift)
@@ -152,13 +158,21 @@ pub fn State.append(
   at: Moment,
   note: Note,
   action: Action,
+  caps: Caps = Caps {},
 ) -> Appended {
-  // It adds an entry whenever the rules allow the action, and otherwise changes nothing.
+  // It adds an entry whenever the rules allow the action, and otherwise changes nothing. A proof
+  // can't count an index on disk, so it's only tested when a new owner is at the cap.
   claim succeeds == (old self).is_member(by, id)
-  claim (succeeds and result is :added(_, _))
-    == ((old @lifts).row(id) is some(was)
+  claim if (old @lifts).row(id) is some(was)
       and was.allows(by, action)
-      and (old self).is_impartial(id, by, action))
+      and (old self).is_impartial(id, by, action) {
+    succeeds
+      and (result is :added(_, _)
+        or (result is :refused(:limit) and action is :team(team) and team.owner != was.team.owner))
+  } else {
+    fails or result is :refused(_)
+  }
+
   claim if fails or result is :refused(_) { identical(self, old self) }
 
   // The entry is the one that was asked for, and the saved lift is what it makes of the old one.
@@ -188,6 +202,8 @@ pub fn State.append(
   spec was = lift
   match lift.step(by, action) {
     :refused(refusal) => :refused(refusal)
+    :done(_) if action is :team(team) and team.owner != by and @is_at_cap(team.owner, caps) =>
+      :refused(:limit)
     :done(_) if @is_own_work(id, by, action) => :refused(:forbidden)
     :done(voided) => {
       (seq, entry) = (lift.revision, Entry { by, at, note, action, voided })

@@ -164,6 +164,22 @@ test "lifts are capped for each owner and in all, and a deleted one doesn't coun
   expect state.add_lift(new_lift("ann"), caps) == 4
 }
 
+test "a lift counts toward its current owner, and can't be passed to one who is at the cap" {
+  var state = State {}
+  (caps, now) = (Caps { per_owner: 1 }, Moment.epoch())
+  for owner in ["ann", "cy"] { _ = state.add_lift(new_lift(owner), caps) }
+  expect state.append(1, "ann", now, "", :team(team_of("cy")), caps) is :refused(:limit)
+  expect state.append(1, "ann", now, "", :team(team_of("ann")), caps) is :added(1, _)
+
+  state.delete_lift("cy", 2)
+  expect state.append(1, "ann", now, "", :team(team_of("cy")), caps) is :added(2, _)
+  expect state.add_lift(new_lift("cy"), caps) fails e and e.code == "limit"
+  expect state.add_lift(new_lift("ann"), caps) == 3
+
+  state.finish_lift()
+  expect state.append(1, "cy", now, "", :team(team_of("ann")), caps) is :refused(:handed_over)
+}
+
 // Has lift 1 pass its test, and hands it over. That takes three entries.
 fn State.finish_lift(edit self) {
   revision = @lift_for("ann", 1).revision
