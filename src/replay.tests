@@ -4,7 +4,8 @@
 import json { Json }
 import server/scenarios { Reply, kill, start }
 import ./clients {
-  client, fix, hand_over, has_fields, outcome, raise, record, refit, review, with_server, witness,
+  change_team, client, fix, hand_over, has_fields, outcome, raise, record, refit, review,
+  with_server, witness,
 }
 
 with scenarios
@@ -25,9 +26,10 @@ data ModelDefect {
 
 ModelDefect is Json { writes_null = true }
 
-// One lift. Its first installer owns it.
+// One lift.
 type Model {
   id: Int,
+  owner: Text,
   installers: List<Text>,
   inspectors: List<Text>,
   tests: List<ModelTest>,
@@ -38,6 +40,7 @@ type Model {
   status: Text = "open",
   revision: Int = 0,
   entries: List<Text> = [],
+  authors: Map<Int, Text> = Map(),  // by seq
   is_deleted: Bool = false,
 }
 
@@ -81,6 +84,7 @@ fn Model.outstanding(self) -> List<Int> {
 fn Model.replay(edit self, entry: json.Node) {
   @revision += 1
   @entries.push(entry.json())
+  @authors[@revision] = entry.at("by").text()
   expect entry.at("seq").int() == @revision
 
   var reached = List<Text>()
@@ -126,6 +130,11 @@ fn Model.replay(edit self, entry: json.Node) {
 
       if not is_accepted { reached = @covered(@defects[seq]) }
     }
+    "team" => {
+      @owner = entry.at("owner").text()
+      @installers = entry.at("installers").items().map(name => name.text())
+      @inspectors = entry.at("inspectors").items().map(name => name.text())
+    }
     "handover" => @status = "handed_over"
     else => panic("an unknown kind")
   }
@@ -168,7 +177,7 @@ fn Model.expect_shown(self) {
   var records = json.object()
   for test in @tests { records = records.int(test.key, @records.get(test.key)) }
   fields = @plan()
-    .put("owner", @installers[0])
+    .put("owner", @owner)
     .put("states", @states)
     .object("records", records)
     .put("status", @status)
@@ -187,8 +196,14 @@ fn Model.refusal(self, by: Str, entitled: [Text], by_rule: [(Bool, Str)]) -> Tex
   "409 {try by_rule.first_where(each => each.0)?.1}"
 }
 
-// Checks a reply, and then catches up with the history.
-fn Model.check(edit self, reply: Reply, refusal: Text?) {
+// The last refusal of a verdict on entry `seq`.
+fn Model.own_work(self, by: Str, seq: Int) -> Text? {
+  if @authors[seq] == by { "403 forbidden" } else { none }
+}
+
+// Checks a reply, and then catches up with the history. If the team has changed, `reader` is a
+// member of the new one.
+fn Model.check(edit self, reply: Reply, refusal: Text?, reader: Str? = none) {
   expect outcome(reply) == (refusal else "201")
   if refusal == "409 blocked" {
     expect reply.json_at("blocking") == json.encode(@blocking())
@@ -197,7 +212,8 @@ fn Model.check(edit self, reply: Reply, refusal: Text?) {
 
   if @is_deleted { return }
 
-  history = json.parse(@get("/history?after={@revision}").body)
+  member = client(reader else @inspectors[0])
+  history = json.parse(member.get("/lifts/{@id}/history?after={@revision}").body)
   entries = history.at("entries").items().list()
   expect entries.size == if refusal is none { 1 } else { 0 }
   for entry in entries {
@@ -229,7 +245,7 @@ fn Model.witness(edit self, by: Str, key: Str, accepts: Bool, aim: Aim = :exact)
     (@states[key] != "passed", "not_witnessable"),
     (seq != latest, "stale"),
     (accepts and @test(key).after.any(each => @states[each] != "witnessed"), "prerequisite"),
-  ])
+  ]) else @own_work(by, seq)
 
   @check(witness(key, seq, if accepts { "accept" } else { "reject" }, by, @id), refusal)
 }
@@ -268,7 +284,7 @@ fn Model.review(edit self, by: Str, seq: Int, accepts: Bool, aim: Aim = :exact) 
     some(defect) => @refusal(by, @inspectors, [
       (defect.state != "fixed", "not_fixed"),
       (defect.fix != named, "stale"),
-    ])
+    ]) else @own_work(by, named)
     none => "404 not_found"
   }
 
@@ -289,8 +305,24 @@ fn Model.hand_over(edit self, by: Str, aim: Aim) {
   @check(hand_over(revision, by, @id), refusal)
 }
 
+fn Model.change_team(edit self, by: Str, installers: [Text], inspectors: [Text], owner: Str?) {
+  members = installers + inspectors
+  is_valid = Set.of(members).size == members.size and installers.has(owner else @owner)
+  refusal: Text? = if @is_seen_by(by) and by == @owner and not is_valid {
+    "422 bad_team"
+  } else {
+    @refusal(by, [@owner], [])
+  }
+
+  reply = change_team(installers, inspectors, owner, by, @id)
+  @check(reply, refusal, if refusal is none { inspectors[0] } else { none })
+  if refusal is none {
+    expect @installers == installers and @inspectors == inspectors and @owner == (owner else by)
+  }
+}
+
 fn Model.delete(edit self, by: Str) {
-  refusal = @refusal(by, @installers[..1], [(@revision > 0, "has_history")])
+  refusal = @refusal(by, [@owner], [(@revision > 0, "has_history")])
   expect outcome(client(by).delete("/lifts/{@id}")) == (refusal else "200")
   if refusal is none { @is_deleted = true }
 }
@@ -314,6 +346,22 @@ type Pick = Int where 0 <= it < 6
 // What a defect names. A stray key is one that some plans lack.
 type Named = component(Pick) | test(Pick) | stray_component(Pick) | stray_test(Pick) | neither
 
+type Role = installer | inspector | neither
+
+// A new team. Each list starts with the person named for it, and `roles` places everyone else.
+data Rota { installer: Person, inspector: Person, roles: [Role; 5], names_owner: Bool }
+
+fn Rota.list(self, first: Person, role: Role) -> List<Text> {
+  var names: List<Text> = [first.name]
+  for at, person in Person.all {
+    if @roles[at] == role and person != @installer and person != @inspector {
+      names.push(person.name)
+    }
+  }
+
+  names
+}
+
 type Call =
   | record(Pick, passes: Bool)
   | witness(Pick, accepts: Bool, Aim)
@@ -321,6 +369,7 @@ type Call =
   | raise(is_minor: Bool, Named)
   | fix(Pick)
   | review(Pick, accepts: Bool, Aim)
+  | change_team(Rota)
   | hand_over(Aim)
   | delete
   // Single calls seldom get far, so the rest take every test or defect a stage further.
@@ -328,12 +377,14 @@ type Call =
   | accept_all
   | pass_all_and_reject(Pick)
   | close_all
+  | work_and_swap_roles(accepts: Bool)
   | raise_fix_and_retest(Named, accepts: Bool?)  // none leaves the fix unreviewed
 
 // If no caller is given, it's someone who has the role.
 fn Model.make(edit self, call: Call, caller: Person? = none) {
   installer: Text = caller?.name else @installers[0]
   inspector: Text = caller?.name else @inspectors[0]
+  owner: Text = caller?.name else @owner
   (tests, parts) = (@states.keys(), @serials.keys())
   match call {
     :record(pick, passes) => @record(installer, tests[pick % tests.size], passes)
@@ -354,7 +405,13 @@ fn Model.make(edit self, call: Call, caller: Person? = none) {
     :fix(pick) => @fix(installer, @defect_seq(pick))
     :review(pick, accepts, aim) => @review(inspector, @defect_seq(pick), accepts, aim)
     :hand_over(aim) => @hand_over(inspector, aim)
-    :delete => @delete(installer)
+    :change_team(rota) => @change_team(
+      owner,
+      rota.list(rota.installer, :installer),
+      rota.list(rota.inspector, :inspector),
+      if rota.names_owner { rota.installer.name } else { none },
+    )
+    :delete => @delete(owner)
     :pass_all => for key in tests { @record(installer, key, true) }
     :accept_all => for key in tests { @witness(inspector, key, true) }
     :pass_all_and_reject(pick) => {
@@ -365,6 +422,13 @@ fn Model.make(edit self, call: Call, caller: Person? = none) {
       @fix(installer, seq)
       @review(inspector, seq, true)
     }
+    :work_and_swap_roles(accepts) => {
+      seq = @revision + 1
+      @make(:raise_fix_and_retest(:neither, none), caller)
+      @change_team(owner, @inspectors, @installers, inspector)
+      @witness(installer, tests[0], accepts)
+      @review(installer, seq, accepts)
+    }
     :raise_fix_and_retest(named, accepts) => {
       seq = @revision + 1
       @make(:raise(false, named), caller)
@@ -373,6 +437,24 @@ fn Model.make(edit self, call: Call, caller: Person? = none) {
       if accepts is some(verdict) { @review(inspector, seq, verdict) }
     }
   }
+}
+
+// An inspector may have done some of the work, so this has two, and picks one who didn't.
+fn Model.finish(edit self) {
+  @change_team(@owner, ["ann"], ["bob", "di"], "ann")
+  for inspector in [Person.bob, :di] {
+    for seq in @outstanding() {
+      @fix("ann", seq)
+      @review(inspector.name, seq, true)
+    }
+  }
+
+  @make(:pass_all)
+  for key in @states.keys() {
+    @witness(if @authors[@records[key]] == "bob" { "di" } else { "bob" }, key, true)
+  }
+
+  @make(:hand_over(:exact))
 }
 
 // Neither list is in alphabetical order, and they share a key.
@@ -413,6 +495,7 @@ fn create(id: Int, draft: Draft) -> Model {
 
   lift = Model {
     id,
+    owner: team.0[0],
     installers: team.0,
     inspectors: team.1,
     tests,
@@ -469,7 +552,7 @@ test "each lift is always its own history, replayed on its plan" (
     // Whatever came before, each lift can still be finished, and no entry has changed.
     for edit lift in lifts {
       if lift.is_deleted { continue }
-      for call in [Call.close_all, :pass_all, :accept_all, :hand_over(:exact)] { lift.make(call) }
+      lift.finish()
       expect lift.status == "handed_over"
       expect is_only_page(
         lift.get("/history?after={max(lift.revision - 100, 0)}"),
