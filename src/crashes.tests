@@ -2,8 +2,8 @@
 // full disk or a failed sync, at each write and sync in turn.
 import server/scenarios { power_loss, set_disk_fault, start }
 import ./clients {
-  add_lift, client, has_fields, outcome, pass_and_accept, raise, refit, shown_lift, usual_plan,
-  with_server,
+  add_lift, change_team, client, has_fields, outcome, pass_and_accept, raise, refit, shown_lift,
+  usual_plan, with_server,
 }
 
 with scenarios
@@ -48,6 +48,26 @@ test "a defect, its voiding and its entry are saved together, or none of them is
       expect client("bob").get("/lifts/1/history").int_at("entries.size") == 6
       expect has_fields(lift, `{"revision":6,"blocking":[],"defects":[]}`)
     }
+  })
+}
+
+test "a new team, its entry and who lists the lift are saved together, or none of them is" {
+  set_time_limit(120s)
+  with_server(() => {
+    add_lift()
+    reply = simulate(() => change_team(["eve"], ["bob"], "eve"))
+    power_loss()
+    start([])
+
+    saved = (
+      client("bob").get("/lifts/1").text_at("owner"),
+      client("bob").get("/lifts/1/history").int_at("entries.size"),
+      client("ann").get("/lifts").int_at("lifts.size"),
+      client("eve").get("/lifts").int_at("lifts.size"),
+    )
+
+    expect saved is ("eve", 1, 0, 1)
+      or (saved is ("ann", 0, 1, 0) and reply.end is not :status(201))
   })
 }
 

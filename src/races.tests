@@ -2,8 +2,8 @@
 import tasks
 import server/scenarios
 import ./clients {
-  add_lift, client, fix, hand_over, has_fields, outcome, pass_and_accept, raise, record, refit,
-  review, shown_lift, usual_plan, with_server, witness,
+  add_lift, change_team, client, fix, hand_over, has_fields, outcome, pass_and_accept, raise,
+  record, refit, review, shown_lift, usual_plan, with_server, witness,
 }
 
 with scenarios
@@ -110,5 +110,34 @@ test "of two fixes of a defect that race one succeeds, and so does one of two re
     expect fixes is ("201", "409 not_open") | ("409 not_open", "201")
     expect (reviews, shown_lift().json_at("defects")) is (("201", "409 not_fixed"), `[]`)
       | (("409 not_fixed", "201"), `[1]`)
+  })
+}
+
+test "of two calls that race to pass a lift on, exactly one succeeds" {
+  with_server(() => {
+    add_lift()
+    outcomes = simulate(only: [], () => {
+      tasks.all(
+        () => outcome(change_team(["ann", "cy"], ["bob"], "cy")),
+        () => outcome(change_team(["eve"], ["bob"], "eve")),
+      )
+    })
+
+    owner = client("bob").get("/lifts/1").text_at("owner")
+    expect (outcomes, owner) is (("201", "403 forbidden"), "cy") | (("404 not_found", "201"), "eve")
+  })
+}
+
+test "a run that races its installer's removal never comes after it" {
+  with_server(() => {
+    add_lift()
+    outcomes = simulate(only: [], () => {
+      tasks.all(
+        () => outcome(record("hold", by: "cy")),
+        () => change_team(["ann"], ["bob"]).int_at("seq"),
+      )
+    })
+
+    expect outcomes is ("201", 2) | ("404 not_found", 1)
   })
 }
