@@ -24,6 +24,7 @@ with Service(["ann", "bob"]) as service:
     for name, path, body, word in [
         ("ann", replacements, {"old_serial": "B1", "new_serial": "B2"}, "limit"),
         ("bob", "/lifts/1/handover", {"revision": 5000}, "limit"),
+        ("ann", "/lifts/1/team", {"installers": ["ann"], "inspectors": ["bob"]}, "limit"),
         # A rule's own word outranks the cap.
         ("bob", "/lifts/1/handover", {"revision": 4999}, "stale"),
         ("ann", records, failed_run, "already_passed"),

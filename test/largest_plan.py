@@ -61,3 +61,9 @@ with Service(installers + inspectors) as service:
     pass_and_accept_all(service, 2)
     verdict = {"fix": 2, "verdict": "reject", "note": note}
     assert service.expect(201, inspector, "POST", "/lifts/2/defects/1/review", verdict)["voided"] == tests
+
+    # All 40 members change role.
+    team = {"owner": inspector, "installers": inspectors, "inspectors": installers}
+    entry = service.expect(201, owner, "POST", "/lifts/2/team", team | {"note": note})
+    for shown in [entry, service.expect(200, owner, "GET", "/lifts/2")]:
+        assert {field: shown[field] for field in team} == team

@@ -21,3 +21,15 @@ with Service(names) as service:
 
     service.expect(200, owners[0], "DELETE", "/lifts/1")
     assert service.expect(201, owners[0], "POST", "/lifts", small_plan(owners[0]))["id"] == 50_001
+
+    # A lift counts toward its current owner, and can be passed on though the service is full.
+    for lift_id, by, to, status in [
+        (2, owners[0], owners[0], 201),
+        (2001, owners[1], owners[0], 409),
+        (2, owners[0], "ann", 201),
+        (2001, owners[1], owners[0], 201),
+        (2, "ann", owners[0], 409),
+    ]:
+        team = {"owner": to, "installers": [to], "inspectors": ["bob"]}
+        reply = service.expect(status, by, "POST", f"/lifts/{lift_id}/team", team)
+        assert status == 201 or reply == {"error": "limit"}
