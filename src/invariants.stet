@@ -39,10 +39,18 @@ pub spec fn State.is_borne_out(self) -> Bool {
   }
 }
 
+// Whether no entry after `seq` changes the team. Only then does today's team say what role that
+// entry's author had. `State.rules` proves that every author had the role at the time.
+spec fn State.has_same_team_since(self, id: Int, seq: Int) -> Bool {
+  every later: Int {
+    if later > seq and @history.row((id, later)) is some(entry) { entry.action is not :team(_) }
+  }
+}
+
 // Whether entry `run` is an installer's record that the test passed.
 spec fn State.has_pass(self, id: Int, team: Team, test: Key, run: Int) -> Bool {
   @history.row((id, run)) is some(entry)
-    and team.installers.has(entry.by)
+    and (if @has_same_team_since(id, run) { team.installers.has(entry.by) })
     and entry.action is :record(record)
     and record.test == test
     and record.result == :passed
@@ -59,12 +67,15 @@ spec fn State.has_same_parts_since(self, id: Int, plan: Plan, at: Int, run: Int)
   }
 }
 
-// Whether an inspector, who installs nothing on this lift, has accepted that run.
+// Whether an inspector has accepted that run, and isn't the one who recorded it.
 spec fn State.has_acceptance(self, id: Int, team: Team, test: Key, run: Int) -> Bool {
   any seq: Int {
     @history.row((id, seq)) is some(entry)
-      and team.inspectors.has(entry.by)
-      and not team.installers.has(entry.by)
+      and (if @has_same_team_since(id, seq) {
+        team.inspectors.has(entry.by) and not team.installers.has(entry.by)
+      })
+      and @history.row((id, run)) is some(work)
+      and work.by != entry.by
       and entry.action is :witness(witness)
       and witness.test == test
       and witness.record == run
@@ -104,7 +115,7 @@ spec fn State.bears_out(self, id: Int, team: Team, defect: Defect) -> Bool {
 // Whether entry `fix` is an installer's fix of the defect, and no later entry is another.
 spec fn State.is_latest_fix(self, id: Int, team: Team, defect: Int, fix: Int) -> Bool {
   @history.row((id, fix)) is some(entry)
-    and team.installers.has(entry.by)
+    and (if @has_same_team_since(id, fix) { team.installers.has(entry.by) })
     and entry.action is :fix(made)
     and made.defect == defect
     and every seq: Int {
@@ -114,12 +125,15 @@ spec fn State.is_latest_fix(self, id: Int, team: Team, defect: Int, fix: Int) ->
     }
 }
 
-// Whether an inspector, who installs nothing on this lift, has accepted that fix.
+// Whether an inspector has accepted that fix, and isn't the one who made it.
 spec fn State.has_accepted_fix(self, id: Int, team: Team, defect: Int, fix: Int) -> Bool {
   any seq: Int {
     @history.row((id, seq)) is some(entry)
-      and team.inspectors.has(entry.by)
-      and not team.installers.has(entry.by)
+      and (if @has_same_team_since(id, seq) {
+        team.inspectors.has(entry.by) and not team.installers.has(entry.by)
+      })
+      and @history.row((id, fix)) is some(work)
+      and work.by != entry.by
       and entry.action is :review(review)
       and review.defect == defect
       and review.fix == fix

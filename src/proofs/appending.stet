@@ -10,7 +10,25 @@ spec fn appends(before: State, after: State, id: Int, was: Lift, lift: Lift, ent
     and after.history.row((id, lift.revision)) == some(entry)
     and after.history.differs_only_at(before.history, (id, lift.revision))
     and was.allows(entry.by, entry.action)
+    and before.is_impartial(id, entry.by, entry.action)
     and lift.follows(was, entry.action, entry.voided)
+}
+
+// An acceptance that's in the history stays there, whatever is added.
+proof fn acceptances_last(before: State, after: State) {
+  require every key: (Int, Int) {
+    if before.history.row(key) is not none { after.history.row(key) == before.history.row(key) }
+  }
+
+  claim every id: Int, team: Team, test: Key, run: Int {
+    if before.has_acceptance(id, team, test, run) { after.has_acceptance(id, team, test, run) }
+  }
+
+  claim every id: Int, team: Team, defect: Int, fix: Int {
+    if before.has_accepted_fix(id, team, defect, fix) {
+      after.has_accepted_fix(id, team, defect, fix)
+    }
+  }
 }
 
 proof fn tests_stay_borne_out(
@@ -24,6 +42,17 @@ proof fn tests_stay_borne_out(
   require appends(before, after, id, was, lift, entry)
   require before.is_numbered() and before.is_borne_out()
   claim after.is_borne_out()
+
+  acceptances_last(before, after)
+  prove every test: Key, run: Int {
+    if before.has_acceptance(id, was.team, test, run) {
+      after.has_acceptance(id, lift.team, test, run)
+    }
+  }
+
+  prove if entry.action is :witness(witness) and witness.verdict == :accept {
+    after.has_acceptance(id, lift.team, witness.test, witness.record)
+  }
 }
 
 proof fn defects_stay_borne_out(
@@ -37,6 +66,17 @@ proof fn defects_stay_borne_out(
   require appends(before, after, id, was, lift, entry)
   require before.is_numbered() and before.are_defects_borne_out() and lift.is_retested()
   claim after.are_defects_borne_out()
+
+  acceptances_last(before, after)
+  prove every defect: Int, fix: Int {
+    if before.has_accepted_fix(id, was.team, defect, fix) {
+      after.has_accepted_fix(id, lift.team, defect, fix)
+    }
+  }
+
+  prove if entry.action is :review(review) and review.verdict == :accept {
+    after.has_accepted_fix(id, lift.team, review.defect, review.fix)
+  }
 
   prove after.has_no_lost_defect(id, lift)
   prove every i in 0..was.defects.size { after.bears_out(id, lift.team, lift.defects[i]) }
