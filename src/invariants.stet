@@ -5,7 +5,7 @@ part of state
 pub proof fn empty_store_is_valid() { claim State {}.is_valid() }
 
 pub spec fn State.is_valid(self) -> Bool {
-  @is_numbered() and @is_borne_out() and @are_defects_borne_out()
+  @is_numbered() and @is_borne_out() and @are_defects_borne_out() and @are_teams_borne_out()
 }
 
 // Whether no lift has an id that's yet to be given out, and the history has just each lift's
@@ -174,4 +174,36 @@ pub proof fn no_major_defect_is_handed_over(state: State, id: Int, seq: Int) {
         }
     }
   }
+}
+
+// Whether each lift whose team has changed has the team of its latest change.
+pub spec fn State.are_teams_borne_out(self) -> Bool {
+  every id: Int, seq: Int {
+    if @lifts.row(id) is some(lift)
+        and @history.row((id, seq)) is some(entry)
+        and entry.action is :team(_) {
+      any latest: Int {
+        @history.row((id, latest)) is some(change)
+          and change.action is :team(team)
+          and team == lift.team
+          and @has_same_team_since(id, latest)
+      }
+    }
+  }
+}
+
+// P12. If entry `seq` changes the team, and neither it nor any later change lists someone, then
+// they aren't a member. `outsider_learns_nothing` says what they're told.
+pub proof fn taken_off_is_outsider(state: State, id: Int, seq: Int, name: Str) {
+  require state.is_valid()
+  require state.history.row((id, seq)) is some(entry) and entry.action is :team(_)
+  require every later: Int {
+    if later >= seq
+        and state.history.row((id, later)) is some(change)
+        and change.action is :team(team) {
+      not team.installers.has(name) and not team.inspectors.has(name)
+    }
+  }
+
+  claim not state.is_member(name, id)
 }

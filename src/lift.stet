@@ -99,6 +99,15 @@ pub fn Lift.step(edit self, caller: Str, action: Action) -> Outcome {
   claim @plan == old @plan and (@team == old @team or action is :team(_))
   claim if result is :done(voided) { @follows(old self, action, voided) }
 
+  // Only the owner changes the team (P10), and that undoes no work (P11).
+  claim if @team != old @team { caller == old @team.owner }
+  claim if action is :team(_) {
+    @states == old @states
+      and @records == old @records
+      and @serials == old @serials
+      and @defects == old @defects
+  }
+
   // No lift is handed over with a test or a major defect outstanding, or changed afterward.
   claim if old @status == :handed_over {
     self == old self
@@ -118,7 +127,7 @@ pub fn Lift.step(edit self, caller: Str, action: Action) -> Outcome {
     }
   }
 
-  // Only an inspector, who installs nothing on this lift, makes a test witnessed, and only by
+  // Only an inspector, who isn't also an installer, makes a test witnessed, and only by
   // naming its latest run.
   claim every at, state in @states {
     if state == :witnessed and (old @states)[at] != :witnessed {

@@ -31,6 +31,17 @@ pub State is saved_state.Stored {
     kept_final = tx.keeps_rule("a lift that was handed over is never changed or deleted", was_open)
     proved require kept_final
 
+    is_owners_team = lifts.all_changes(before.lifts, (id, old_lift, new_lift) => {
+      (some(was), some(lift)) = (old_lift, new_lift) else return true
+      lift.team == was.team
+        or (was.team.owner == tx.user_id
+          and history.get((id, lift.revision)) is some(entry)
+          and entry.action == :team(lift.team))
+    })
+
+    kept_team = tx.keeps_rule("only its owner changes a lift's team, by an entry", is_owners_team)
+    proved require kept_team
+
     is_recorded = lifts.all_changes(before.lifts, (id, old_lift, new_lift) => {
       (some(was), some(lift)) = (old_lift, new_lift) else return true
       history.get((id, lift.revision)) is some(entry) and tells_of(entry, was, lift)

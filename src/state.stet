@@ -139,6 +139,8 @@ pub fn State.delete_lift(edit self, caller: Str, id: Int) {
 // Whether the action gives a verdict on a run or a fix of the caller's own (R22). Only the history
 // knows who made those.
 fn State.is_own_work(self, id: Int, by: Str, action: Action) -> Bool {
+  claim result == not @is_impartial(id, by, action)
+
   seq = match action {
     :witness(witness) => witness.record
     :review(review) => review.fix

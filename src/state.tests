@@ -129,6 +129,14 @@ test "an entry says who really made it, and when" {
     == rule
 }
 
+test "only its owner changes a lift's team, by an entry" {
+  (before, rule) = (state_with_an_entry(), "only its owner changes a lift's team, by an entry")
+  change: Action = :team(team_of("cy"))
+  expect broken_rule(before, "ann", state => state.act("ann", change)) is none
+  expect broken_rule(before, "cy", state => state.act("ann", change)) == rule
+  expect broken_rule(before, "ann", state => state.act_silently(change)) == rule
+}
+
 test "nobody witnesses their own work" {
   var before = state_with_an_entry()
   before.act("ann", passed_run)
