@@ -3,7 +3,8 @@
 An HTTP service where installers record a new lift's commissioning tests, and inspectors witness
 them. Replacing a component voids every test that depends on it, and the lift can't be handed over
 until those are repeated and witnessed again. Any member can raise a defect, and a major one voids the
-tests that it covers and holds up the handover until an inspector accepts its fix.
+tests that it covers and holds up the handover until an inspector accepts its fix. The lift's owner
+can change its team, and the work that's been done still counts.
 [SPEC.md](SPEC.md) has the API, and [NOTES.md](NOTES.md) what was decided where that is silent.
 
 ## Running it
@@ -32,8 +33,8 @@ one `content-type: application/json`. A POST that has no content type, or a form
 gets 401 even with a good token, and so does any call with an `upgrade` header. The token goes in
 `authorization`, since one in a cookie signs nobody in.
 
-Data from a build that had no defects opens as it is. That build won't open it again once a defect has
-been raised, so take a backup if you may need to go back.
+Data from an earlier build opens as it is. A build that had no defects, or no changes of team, won't
+open it again once it has one, so take a backup if you may need to go back.
 
 ## What's proved
 
@@ -48,13 +49,14 @@ These hold for every plan and every lift.
 - A handover is allowed exactly when an inspector names an open lift's current revision, that is
   below 5,000, every test is witnessed and every major defect is closed (P3,
   `handover_decision`).
-- A record, witness, replacement, defect, fix, review or handover succeeds exactly when the roles, R7
-  to R13, R15 to R19 and the cap on entries allow. A success raises the revision by one, and a
-  refusal changes nothing. If witnessed tests had only witnessed prerequisites, they still do (P4,
-  `Lift.step`).
-- A success leaves the status, each serial, each defect, each test's state and each latest record as
-  the rules give them, and changes nothing else but the revision. It reports just the tests that
-  became void, in plan order. No step changes a lift that was handed over.
+- A record, witness, replacement, defect, fix, review, valid team or handover succeeds on a lift
+  exactly when the roles, R7 to R13, R15 to R20 and the cap on entries allow. A success raises the
+  revision by one, and a refusal changes nothing. If witnessed tests had only witnessed
+  prerequisites, they still do (P4, `Lift.step`). Saving it has two more refusals, which are below.
+- A change of team leaves every test's state, latest record, serial and defect as it was (P11).
+- A success leaves the status, the team, each serial, each defect, each test's state and each latest
+  record as the rules give them, and changes nothing else but the revision. It reports just the tests
+  that became void, in plan order. No step changes a lift that was handed over.
 - The defects that hold a test are just the open ones that cover it (`defects.holding`), and a lift's
   `defects` has just the major ones that aren't closed. That both lists ascend is only tested.
 - Once a serial changes, each test that uses that component is void or pending, so at least one test
@@ -67,27 +69,33 @@ These hold for every plan and every lift.
 
 ### The stored data
 
-`State.append` saves an action exactly when the rules allow it. It saves the entry that was asked for
-and the lift that follows from it, and touches no other row. A deletion succeeds exactly when R14
-allows. A refused append, creation or deletion changes nothing.
+`State.append` saves an action only if the rules allow it and it's no verdict on the caller's own run
+or fix. It then always does, except that passing a lift to another owner may get `limit`. That this
+happens just at the cap is only tested. It saves the entry that was asked for and the lift that
+follows from it, and touches no other row. A deletion succeeds exactly when R14 allows. A
+refused append, creation or deletion changes nothing.
 
 No route can break the following rules. The store also checks them before it saves each change.
 
 - Each change to a lift is the one that its next entry tells of, and one that the entry's author was
-  allowed to make. No entry is added without its change.
-- An entry has the real caller and time, and is never changed or removed.
+  allowed to make, in the role that they had then. No entry is added without its change.
+- Only a lift's current owner changes its team, and the same change adds an entry with the new team
+  (P10).
+- Nobody witnesses a run that they recorded, or reviews a fix that they made (P13).- An entry has the real caller and time, and is never changed or removed.
 - A lift that was handed over is never changed or deleted.
 - A new lift is untouched, is owned by its caller and has an id that was never used. Only its owner
   deletes a lift.
 
 These hold after any sequence of calls on a store that began empty:
 
-- A handed-over lift has every test witnessed. For each witnessed test, the history has an
-  installer's record of a pass, an acceptance of that very run by an inspector who is no installer,
-  and no replacement since that run of a component that the test depends on.
-- For each major defect in a handed-over lift's history, an inspector who is no installer accepted
+- A handed-over lift has every test witnessed. For each witnessed test, the history has a record of
+  a pass, an acceptance of that very run by someone else, and no replacement since that run of a
+  component that the test depends on.
+- For each major defect in a handed-over lift's history, someone other than its fixer accepted
   its latest fix, and each test that it covers was witnessed on a passing run recorded after that fix
   (P8, P9, `no_major_defect_is_handed_over`).
+- If a change of team leaves someone out, and no later one lists them, they aren't a member (P12,
+  `taken_off_is_outsider`).
 - A lift's entries are numbered from 1 to its revision with no gap, and a lift that has any is never
   deleted.
 
@@ -110,18 +118,19 @@ they get one fixed `not_found` and nothing changes, whether or not it exists
 ## What's only tested
 
 - Reading requests and writing replies, and which word a member's refusal gets. That includes that
-  names, serials and notes come back exactly as they were sent.
+  names, serials and notes come back exactly as they were sent, and that a new team's owner defaults
+  to the current one.
 - That the service starts only if every token has the right form, and that a refusal leaves DATA
   alone and quotes nothing from TOKENS.
 - That a call needs a known bearer token, and that on every route a host name, a cookie or an origin
   makes no difference, except that SPEC.md's forgeable calls get 401 and change nothing.
-- That `GET /lifts` has only the caller's lifts, what the list of defects shows, paging, and the
-  caps on lifts.
+- That `GET /lifts` has just the caller's lifts, even after a change of team. Also what the list of
+  defects shows, paging, and the caps on lifts.
 - That the whole server sends an outsider the same bytes with and without a hidden lift, on every
   route, apart from a new lift's id.
-- That each lift and its defects, as they're shown, equal its replayed history (P5). Generated callers
-  act on several lifts, of up to six tests that share up to three components, against a separate
-  model.
+- That each lift, its team and its defects, as they're shown, equal its replayed history (P5).
+  Generated callers act on several lifts, of up to six tests that share up to three components,
+  against a separate model.
 - That changes survive kills, power losses and disk faults whole (P6), and that simultaneous calls
   act one at a time (P7), in simulation.
 - The largest plan, a full history, 4,997 defects and 50,000 lifts, on the built program, by the
