@@ -40,40 +40,43 @@ open it again once it has one, so take a backup if you may need to go back.
 
 ### The functions that decide
 
-These hold for every plan and every lift.
+These hold for every plan and every lift. An *action* is a record, witness, replacement, defect, fix,
+review, change of team or handover. R and P numbers are SPEC.md's rules and promises.
 
-- A test depends on a component exactly when a chain of prerequisites leads from it to a test that
-  uses the component. Dependents are listed once each, in plan order (P1, `voiding.dependents`).
+- A plan is accepted exactly when R3 and R4 allow. A team is accepted exactly when its owner is an
+  installer, and each name is known and appears once. Each is then kept as it was given.
+- A new lift is open, at revision 0, with no defects and every test pending and unrecorded.
+- A test depends on a component exactly when it uses the component, or a chain of prerequisites leads
+  from it to a test that does. Dependents are listed once each, in plan order (P1,
+  `voiding.dependents`).
 - Voiding makes each dependent test void unless it was pending, and changes no other (P2,
   `voiding.void`).
-- A handover is allowed exactly when an inspector names an open lift's current revision, that is
-  below 5,000, every test is witnessed and every major defect is closed (P3,
-  `handover_decision`).
-- A record, witness, replacement, defect, fix, review, valid team or handover succeeds on a lift
-  exactly when the roles, R7 to R13, R15 to R20 and the cap on entries allow. A success raises the
-  revision by one, and a refusal changes nothing. If witnessed tests had only witnessed
-  prerequisites, they still do (P4, `Lift.step`). Saving it has two more refusals, which are below.
-- A change of team leaves every test's state, latest record, serial and defect as it was (P11).
-- A success leaves the status, the team, each serial, each defect, each test's state and each latest
-  record as the rules give them, and changes nothing else but the revision. It reports just the tests
-  that became void, in plan order. No step changes a lift that was handed over.
-- The defects that hold a test are just the open ones that cover it (`defects.holding`), and a lift's
-  `defects` has just the major ones that aren't closed. That both lists ascend is only tested.
 - Once a serial changes, each test that uses that component is void or pending, so at least one test
   blocks the handover.
-- Only an inspector, who isn't one of the lift's installers, can make a test witnessed, and only by
-  naming the record that the lift holds as that test's latest.
-- A team or a plan is accepted exactly when R1, R3 and R4 allow, and is then the one that was given.
-- A new lift is open, at revision 0, with no defects and every test pending and unrecorded. A lift's
-  `blocking` has just its tests that aren't witnessed, in plan order.
+- A handover is allowed exactly when the lift is open and has under 5,000 entries, an inspector names
+  its current revision, every test is witnessed and every major defect is closed (P3,
+  `handover_decision`).
+- A lift takes an action exactly when the roles, R7 to R13, R15 to R20 and the cap on entries allow.
+  That raises its revision by one, and a refusal changes nothing (P4, `Lift.step`). Saving the action
+  can still be refused, as the next section says.
+- An action leaves the status, the team, each serial, each defect, each test's state and each latest
+  record as the rules give them, and changes nothing else but the revision. It reports just the tests
+  that became void, in plan order. No action changes a lift that was handed over.
+- If every witnessed test's prerequisites were witnessed before an action, they still are (P4).
+- Only a current inspector can make a test witnessed, and only by naming its latest record. Nobody
+  is an inspector and an installer of one lift at once, though they may be one after the other.
+- A change of team leaves every test's state, latest record, serial and defect as it was (P11).
+- A lift's `blocking` has just its tests that aren't witnessed, in plan order.
+- The defects that hold a test are just the open ones that cover it (`defects.holding`), and a lift's
+  `defects` has just the major ones that aren't closed. That both lists ascend is only tested.
 
 ### The stored data
 
-`State.append` saves an action only if the rules allow it and it's no verdict on the caller's own run
-or fix. It then always does, except that passing a lift to another owner may get `limit`. That this
-happens just at the cap is only tested. It saves the entry that was asked for and the lift that
-follows from it, and touches no other row. A deletion succeeds exactly when R14 allows. A
-refused append, creation or deletion changes nothing.
+An action is saved only if the rules allow it and it's no verdict on the caller's own run or fix.
+Such an action is always saved, except that passing a lift to another owner may get `limit`. That this
+happens just at the cap is only tested. Saving adds the entry that was asked for, changes the lift to
+match and touches nothing else (`State.append`). A deletion succeeds exactly when R14 allows. A
+refused action, creation or deletion changes nothing.
 
 No route can break the following rules. The store also checks them before it saves each change.
 
@@ -81,12 +84,14 @@ No route can break the following rules. The store also checks them before it sav
   allowed to make, in the role that they had then. No entry is added without its change.
 - Only a lift's current owner changes its team, and the same change adds an entry with the new team
   (P10).
-- Nobody witnesses a run that they recorded, or reviews a fix that they made (P13).- An entry has the real caller and time, and is never changed or removed.
+- Nobody witnesses a run that they recorded, or reviews a fix that they made (P13). This doesn't stop a
+  former installer from witnessing someone else's run on a part that they fitted.
+- An entry has the real caller and time, and is never changed or removed.
 - A lift that was handed over is never changed or deleted.
 - A new lift is untouched, is owned by its caller and has an id that was never used. Only its owner
   deletes a lift.
 
-These hold after any sequence of calls on a store that began empty:
+These hold after any sequence of calls on data that this build began:
 
 - A handed-over lift has every test witnessed. For each witnessed test, the history has a record of
   a pass, an acceptance of that very run by someone else, and no replacement since that run of a
@@ -110,6 +115,10 @@ they get one fixed `not_found` and nothing changes, whether or not it exists
 - They take the server library and its store on trust. Apart from `Lift.step`, which can't panic,
   they're about calls that don't panic.
 - They begin after a request is read, and don't say that a reply's JSON is right.
+- They know a caller only by name, so "someone else" means another name. Which name a token signs
+  in, and that the known names are those in TOKENS, are only tested.
+- On data from an earlier build, the four rules about any sequence of calls hold only if that data
+  already met them. Nothing checks this when the data is opened.
 - The proof about outsiders covers the functions in src/replies.stet that take a lift's id. It trusts
   each handler to pass the real caller, and to call them before judging a body. It leaves out
   `GET /lifts`, replies about the caller's own lifts, and timing. A new lift's id does tell how many
@@ -124,8 +133,8 @@ they get one fixed `not_found` and nothing changes, whether or not it exists
   alone and quotes nothing from TOKENS.
 - That a call needs a known bearer token, and that on every route a host name, a cookie or an origin
   makes no difference, except that SPEC.md's forgeable calls get 401 and change nothing.
-- That `GET /lifts` has just the caller's lifts, even after a change of team. Also what the list of
-  defects shows, paging, and the caps on lifts.
+- That `GET /lifts` has just the caller's lifts, even after a change of team. Also what a history and
+  a list of defects show, paging, and the caps on lifts.
 - That the whole server sends an outsider the same bytes with and without a hidden lift, on every
   route, apart from a new lift's id.
 - That each lift, its team and its defects, as they're shown, equal its replayed history (P5).
