@@ -49,3 +49,47 @@ Each of these was seen. None breaks a rule, but each could hurt a user. The wors
 8. **TOKENS is judged by form alone.** `aaaaaaaaaaaaaaaa` is a good token, as README.md warns. But
    the names `a"b` and `a{b}` stop the service from starting, with a message that doesn't say that
    a name can't have those characters.
+
+## 2027-01-06, at 01a71a5
+
+**No bug was found.** This review looked where the one above didn't.
+
+### What was tried, on the built program
+- The cap of 50,000 lifts, where 300 racing calls took exactly the last 100 places. Then 68,000
+  changes of team and 3,300 deletions from 24 clients, with five kills and three clean stops. After
+  each restart, all 30 callers' listings and caps were right.
+- 2,400 lifts on the largest plan, listed by up to 200 clients at once, and changed under a
+  STET_MEMORY of 128M. No call failed, and the slowest took 5.6 s.
+- 60,000 mutated bodies, nested up to 300 deep, which were all judged as Python's JSON reader judges
+  them. Bodies of 1 MiB of nesting, digits, escapes or repeated names took at most 22 ms.
+- A caller who is taken off a lift, or stops owning it, while their body is arriving. Also pipelined
+  callers, a request inside a body, a body cut short and 700 stalled uploads.
+- DATA removed, moved or replaced while in use, and writes that the disk refuses. Between runs, each
+  file removed, put back from an older copy or given a flipped bit. There was never a wrong answer,
+  only the right one, a 5xx or a refusal to start.
+- Thousands of entries from the first build and from the one before teams, with kills while starting,
+  and going back and forth between builds. R22 holds for runs and fixes that the old builds saved.
+- 30 odd settings of TOKENS, 4,000 callers, and good calls among 18,000 with bad tokens.
+
+A clock that's set back and a real power loss weren't tried.
+
+### For the owner to decide
+Each of these was seen, and none breaks a rule. They're numbered on from the list above, worst first.
+
+9. **A misspelled optional field can let a test go unrepeated,** since unknown fields are ignored. A
+   plan gave `stop` the field `"afer":["hold"]`, and got 201. Replacing the brake then left `stop`
+   witnessed, and the lift was handed over on the old brake's run. A major defect sent with
+   `"components":["brake"]` likewise voided nothing. Should unknown fields be refused?
+10. **A fix can be undone before it's accepted.** bob reported brake B1 as cracked. ann fitted B2,
+    recorded the fix and put B1 back. bob's acceptance of that fix got 201, and after a retest the
+    lift was handed over with B1. Should a replacement make a fix `stale`, as it voids a run (R15)?
+11. **A failure that follows a pass can't be recorded.** It got `already_passed` and left no trace,
+    and the earlier pass was accepted. A second inspector's rejection then got `not_witnessable`, and
+    the lift was handed over. They have to know to raise a major defect. Should a `fail` always count?
+12. **One damaged bit can stop every lift's writes, much later.** With a bit flipped in a file under
+    DATA/store, the service started, and one page of one history got 500. After 8,706 more changes,
+    writes got 503, even for a new lift and after a restart. An earlier backup would lack them all.
+13. **README.md says to take a backup, but not how.** Of 40 copies made by `cp -a` while the service
+    was busy, four wouldn't open, though `cp` reported nothing. The log names `stet deploy backup`.
+14. **A mistyped DATA starts an empty register,** with only a warning in the log, and gives out id 1
+    again. `DATA_THERE=1` prevents that, but README.md doesn't mention it.
