@@ -1,7 +1,10 @@
 // Recording a test's result (R7).
 import json
 import server/scenarios
-import ./clients { add_lift, client, has_fields, outcome, record, shown_lift, with_server }
+import ./clients {
+  add_lift, client, hand_over, has_fields, outcome, pass_and_accept, record, shown_lift,
+  with_server, witness,
+}
 
 with scenarios
 
@@ -35,6 +38,34 @@ test "a test is only recorded after its prerequisites pass, and until it passes 
     }
 
     expect record("stop").int_at("seq") == 3
+  })
+}
+
+test "a failure that follows a pass is recorded, and the pass can't be accepted" {
+  with_server(() => {
+    add_lift()
+    _ = record("hold")
+    expect outcome(record("hold", "fail")) == "201"
+    expect outcome(witness("hold", 1)) == "409 not_witnessable"
+    _ = record("hold")
+    expect outcome(witness("hold", 1)) == "409 stale"
+  })
+}
+
+test "a witnessed test can still fail, and then it and those that follow it have to be repeated" {
+  with_server(() => {
+    add_lift()
+    pass_and_accept(["hold", "stop", "force"])
+    expect has_fields(record("hold", "fail"), `{"seq":7,"result":"fail","voided":["stop"]}`)
+    expect has_fields(shown_lift(), """
+      \{"states":\{"hold":"failed","stop":"void","force":"witnessed"},
+      "records":\{"hold":7,"stop":3,"force":5}}
+      """)
+
+    pass_and_accept(["hold"])
+    expect has_fields(hand_over(9), `{"error":"blocked","blocking":["stop"]}`)
+    pass_and_accept(["stop"])
+    expect outcome(hand_over(11)) == "201"
   })
 }
 

@@ -1,7 +1,8 @@
 // Witnessing a test (R8, R9).
 import server/scenarios
 import ./clients {
-  add_lift, client, has_fields, outcome, record, refit, shown_lift, with_server, witness,
+  add_lift, client, has_fields, outcome, pass_and_accept, record, refit, shown_lift, with_server,
+  witness,
 }
 
 with scenarios
@@ -46,6 +47,25 @@ test "a rejection fails its test, and voids those that follow it" {
     _ = [record("hold"), record("stop"), record("force")]
     expect has_fields(witness("hold", 1, "reject", by: "di"), `{"by":"di","voided":["stop"]}`)
     expect has_fields(shown_lift(), `{"states":{"hold":"failed","stop":"void","force":"passed"}}`)
+  })
+}
+
+test "a witnessed run can still be rejected, but not accepted again" {
+  inspector = each("bob", "di")
+  with_server(() => {
+    add_lift()
+    pass_and_accept(["hold", "stop", "force"])
+    for seq in [1, 3] {
+      expect outcome(witness("hold", seq, by: inspector)) == "409 not_witnessable"
+    }
+
+    expect outcome(witness("hold", 3, "reject", inspector)) == "409 stale"
+    expect has_fields(witness("hold", 1, "reject", inspector), `{"seq":7,"voided":["stop"]}`)
+    expect has_fields(
+      shown_lift(),
+      `{"states":{"hold":"failed","stop":"void","force":"witnessed"}}`,
+    )
+    expect outcome(witness("hold", 1, "reject", inspector)) == "409 not_witnessable"
   })
 }
 
