@@ -28,6 +28,8 @@
 12. Only a lift's current owner changes its team, and each change is in its history.
 13. A change of team leaves every test's state, latest record, serial and defect as it was.
 14. Someone who has been taken off a lift is an outsider to it, until they're put back.
+15. A failed or rejected run blocks the handover until that test, and every test that has it as a
+    prerequisite through any chain, has been run again and witnessed.
 
 ## Other rules that a user would notice
 - If a JSON object repeats a name, the last value counts.

@@ -22,7 +22,7 @@ pub spec fn State.is_numbered(self) -> Bool {
 
 // Whether each lift's history bears out its states. This is worded from the side of whoever rides
 // the lift, and not from the rules: once it's handed over, every test has passed, on the parts that
-// are fitted now, and an inspector has accepted that very run.
+// are fitted now and with no failure since, and an inspector has accepted that very run.
 pub spec fn State.is_borne_out(self) -> Bool {
   every id: Int {
     if @lifts.row(id) is some(lift) {
@@ -32,6 +32,7 @@ pub spec fn State.is_borne_out(self) -> Bool {
             lift.records[at] is some(run)
               and @has_pass(id, lift.team, test.key, run)
               and @has_same_parts_since(id, lift.plan, at, run)
+              and @has_no_failure_since(id, lift.plan, at, run)
               and if lift.states[at] == :witnessed { @has_acceptance(id, lift.team, test.key, run) }
           }
         }
@@ -63,6 +64,46 @@ spec fn State.has_same_parts_since(self, id: Int, plan: Plan, at: Int, run: Int)
         and @history.row((id, seq)) is some(entry)
         and entry.action is :replacement(replacement) {
       not voiding.depends(plan, at, :replaced(replacement.component))
+    }
+  }
+}
+
+// Whether no entry from `run` on fails the test, or one that it comes after.
+spec fn State.has_no_failure_since(self, id: Int, plan: Plan, at: Int, run: Int) -> Bool {
+  every seq: Int {
+    if seq >= run and @history.row((id, seq)) is some(entry) {
+      not is_failure_for(plan, at, entry.action)
+    }
+  }
+}
+
+// Whether the action is a failed or a rejected run, of this test or of one that it has as a
+// prerequisite through any chain.
+spec fn is_failure_for(plan: Plan, at: Int, action: Action) -> Bool {
+  key = match action {
+    :record(record) if record.result == :failed => record.test
+    :witness(witness) if witness.verdict == :reject => witness.test
+    else => return false
+  }
+
+  0 <= at < plan.tests.size
+    and (plan.tests[at].key == key or voiding.depends(plan, at, :rejected(key)))
+}
+
+// P14. If a lift was handed over, then each test that entry `seq` failed or rejected, and each that
+// comes after it, was witnessed on a later run that passed.
+pub proof fn no_failure_is_handed_over(state: State, id: Int, seq: Int) {
+  require state.is_valid()
+  claim if state.lifts.row(id) is some(lift)
+      and lift.status == :handed_over
+      and state.history.row((id, seq)) is some(entry) {
+    every at, test in lift.plan.tests {
+      if is_failure_for(lift.plan, at, entry.action) {
+        lift.records[at] is some(run)
+          and run > seq
+          and state.has_pass(id, lift.team, test.key, run)
+          and state.has_acceptance(id, lift.team, test.key, run)
+      }
     }
   }
 }

@@ -115,6 +115,11 @@ pub fn Lift.step(edit self, caller: Str, action: Action) -> Outcome {
     @is_all_witnessed() and @is_every_major_closed()
   }
 
+  // Bad news about a test never leaves the lift ready for a handover, even if it's refused.
+  claim if (old self).is_bad_news(caller, action) {
+    every inspector: Text, handover: Handover { not @allows(inspector, :handover(handover)) }
+  }
+
   // No run from before a major defect's latest fix goes on counting.
   claim if (old self).is_retested() { @is_retested() }
 

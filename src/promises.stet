@@ -15,13 +15,13 @@ pub spec fn Lift.allows(self, caller: Str, action: Action) -> Bool {
   @status == :open and @revision < 5_000 and match action {
     :record(record) => @team.installers.has(caller) and any at, test in @plan.tests {
       test.key == record.test
-        and @states[at] is :pending | :failed | :void
+        and (record.result == :failed or @states[at] is :pending | :failed | :void)
         and not @is_held(at)
         and every earlier in test.after { @states[earlier] is :passed | :witnessed }
     }
     :witness(witness) => @team.inspectors.has(caller) and any at, test in @plan.tests {
       test.key == witness.test
-        and @states[at] == :passed
+        and (@states[at] == :passed or (@states[at] == :witnessed and witness.verdict == :reject))
         and @records[at] == witness.record
         and (witness.verdict == :reject
           or every earlier in test.after { @states[earlier] == :witnessed })
@@ -121,6 +121,8 @@ pub spec fn Lift.state_after(self, action: Action, at: Int) -> TestState {
     } else {
       :failed
     }
+    :record(record)
+      if record.result == :failed and voiding.depends(@plan, at, :rejected(record.test)) => voided
     :witness(witness) if witness.test == key => if witness.verdict == :accept {
       :witnessed
     } else {
@@ -147,6 +149,21 @@ pub spec fn Lift.is_covered_by(self, seq: Int, at: Int) -> Bool {
 pub spec fn Lift.is_held(self, at: Int) -> Bool {
   any defect in @defects {
     defect.state == :open and defects.covers(@plan, defect.report, at)
+  }
+}
+
+// Whether an installer says that a test has failed, or an inspector rejects its latest run.
+pub spec fn Lift.is_bad_news(self, caller: Str, action: Action) -> Bool {
+  any at, test in @plan.tests {
+    match action {
+      :record(record) =>
+        @team.installers.has(caller) and record.test == test.key and record.result == :failed
+      :witness(witness) => @team.inspectors.has(caller)
+        and witness.test == test.key
+        and @records[at] == witness.record
+        and witness.verdict == :reject
+      else => false
+    }
   }
 }
 

@@ -91,9 +91,10 @@ fn Model.replay(edit self, entry: json.Node) {
   keys = @tests.map(test => test.key)
   match entry.at("kind").text() {
     "record" => {
-      key = entry.at("test").text()
-      @states[key] = if entry.at("result").text() == "pass" { "passed" } else { "failed" }
+      (key, passes) = (entry.at("test").text(), entry.at("result").text() == "pass")
+      @states[key] = if passes { "passed" } else { "failed" }
       @records[key] = @revision
+      if not passes { reached = keys.filter(each => @follows(each, key)) }
     }
     "witness" => {
       (key, is_accepted) = (entry.at("test").text(), entry.at("verdict").text() == "accept")
@@ -226,7 +227,7 @@ fn Model.check(edit self, reply: Reply, refusal: Text?, reader: Str? = none) {
 
 fn Model.record(edit self, by: Str, key: Str, passes: Bool) {
   refusal = @refusal(by, @installers, [
-    (@states[key] is "passed" | "witnessed", "already_passed"),
+    (passes and @states[key] is "passed" | "witnessed", "already_passed"),
     (not @holding(key).is_empty(), "held"),
     (not @test(key).after.all(each => @states[each] is "passed" | "witnessed"), "prerequisite"),
   ])
@@ -242,7 +243,8 @@ fn Model.witness(edit self, by: Str, key: Str, accepts: Bool, aim: Aim = :exact)
   latest = @records.get(key) else 0
   seq = aim.at(latest)
   refusal = @refusal(by, @inspectors, [
-    (@states[key] != "passed", "not_witnessable"),
+    (@states[key] is not "passed" | "witnessed", "not_witnessable"),
+    (accepts and @states[key] == "witnessed", "not_witnessable"),
     (seq != latest, "stale"),
     (accepts and @test(key).after.any(each => @states[each] != "witnessed"), "prerequisite"),
   ]) else @own_work(by, seq)
