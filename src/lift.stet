@@ -151,19 +151,15 @@ pub fn Lift.step(edit self, caller: Str, action: Action) -> Outcome {
   match action {
     :record(record) => {
       at = @plan.test_at(record.test)
-      @states[at] = if record.result == :passed { :passed } else { :failed }
       @records[at] = @revision
-    }
-    :witness(witness) => {
-      at = @plan.test_at(witness.test)
-      match witness.verdict {
-        :accept => @states[at] = :witnessed
-        :reject => {
-          proof voiding.dependence_spreads(@plan, :rejected(witness.test))
-          @states = voiding.void(@plan, @states, :rejected(witness.test))
-          @states[at] = :failed
-        }
+      match record.result {
+        :passed => @states[at] = :passed
+        :failed => @fail_test(record.test)
       }
+    }
+    :witness(witness) => match witness.verdict {
+      :accept => @states[@plan.test_at(witness.test)] = :witnessed
+      :reject => @fail_test(witness.test)
     }
     :replacement(replacement) => {
       @serials[@plan.component_at(replacement.component)] = replacement.new_serial
@@ -200,6 +196,13 @@ pub fn Lift.step(edit self, caller: Str, action: Action) -> Outcome {
 
   prove every at, state in @states { state == (old self).state_after(action, at) }
   :done(@plan.keys_where(is_voided))
+}
+
+// A failed run and a rejected one do the same (R7, R9).
+fn Lift.fail_test(edit self, test: Key) {
+  proof voiding.dependence_spreads(@plan, :rejected(test))
+  @states = voiding.void(@plan, @states, :rejected(test))
+  @states[@plan.test_at(test)] = :failed
 }
 
 // Why the action would be refused, in the order of SPEC.md's table of failures.
@@ -249,7 +252,7 @@ pub fn Lift.access_refusal(self, caller: Str, target: Target) -> Refusal? {
 // R7
 fn Lift.record_refusal(self, record: Record) -> Refusal? {
   at = @plan.test_at(record.test)
-  if @has_passed(at) { return :already_passed }
+  if record.result == :passed and @has_passed(at) { return :already_passed }
   if not @holding(record.test).is_empty() { return :held }
   if not @plan.tests[at].after.all(earlier => @has_passed(earlier)) { return :prerequisite }
   none
@@ -258,7 +261,10 @@ fn Lift.record_refusal(self, record: Record) -> Refusal? {
 // R8
 fn Lift.witness_refusal(self, witness: Witness) -> Refusal? {
   at = @plan.test_at(witness.test)
-  if @states[at] != :passed { return :not_witnessable }
+  if (@states[at], witness.verdict) is not (:passed, _) | (:witnessed, :reject) {
+    return :not_witnessable
+  }
+
   if @records[at] != witness.record { return :stale }
 
   is_ready = @plan.tests[at].after.all(earlier => @states[earlier] == :witnessed)

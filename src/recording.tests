@@ -26,17 +26,14 @@ test "a record sets its test's state, and its entry says who made it and when" {
   })
 }
 
-test "a test is only recorded after its prerequisites pass, and until it passes itself" {
+test "a test is only recorded after its prerequisites pass, and isn't passed twice" {
   with_server(() => {
     add_lift()
     for result in ["pass", "fail"] { expect outcome(record("stop", result)) == "409 prerequisite" }
     expect outcome(record("hold", "fail")) == "201"
     expect outcome(record("stop")) == "409 prerequisite"
     expect outcome(record("hold")) == "201"
-    for result in ["pass", "fail"] {
-      expect outcome(record("hold", result)) == "409 already_passed"
-    }
-
+    expect outcome(record("hold")) == "409 already_passed"
     expect record("stop").int_at("seq") == 3
   })
 }

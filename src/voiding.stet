@@ -1,10 +1,10 @@
-// Which tests a replacement, a rejection or a defect voids (R9, R10, R12, R16).
+// Which tests a replacement, a failure, a rejection or a defect voids (R7, R9, R10, R12, R16).
 part proofs/voiding
 
 import ./plan { Key, Plan, TestState, are_distinct }
 
 // A component was replaced, a test was rejected, or a defect was found in a test. A defect in a
-// component reaches the same tests as its replacement.
+// component reaches the same tests as its replacement, and a failed run the same as a rejection.
 pub type Cause = replaced(Key) | rejected(Key) | faulty(Key)
 
 // Positions of tests, each of which has the next as a prerequisite.

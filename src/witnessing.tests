@@ -25,7 +25,7 @@ test "SPEC.md's second example: a run on the old brake can't be accepted" {
       shown_lift(),
       `{"states":{"hold":"witnessed","stop":"pending","force":"pending"}}`,
     )
-    expect outcome(witness("hold", 3, "reject")) == "409 not_witnessable"
+    expect outcome(witness("hold", 3)) == "409 not_witnessable"
     expect outcome(record("hold")) == "409 already_passed"
   })
 }

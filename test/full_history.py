@@ -23,11 +23,13 @@ with Service(["ann", "bob"]) as service:
     replacements = "/lifts/1/components/brake/replacements"
     for name, path, body, word in [
         ("ann", replacements, {"old_serial": "B1", "new_serial": "B2"}, "limit"),
+        ("ann", records, failed_run, "limit"),
+        ("bob", "/lifts/1/tests/hold/witness", verdict | {"verdict": "reject"}, "limit"),
         ("bob", "/lifts/1/handover", {"revision": 5000}, "limit"),
         ("ann", "/lifts/1/team", {"installers": ["ann"], "inspectors": ["bob"]}, "limit"),
         # A rule's own word outranks the cap.
         ("bob", "/lifts/1/handover", {"revision": 4999}, "stale"),
-        ("ann", records, failed_run, "already_passed"),
+        ("ann", records, {"result": "pass"}, "already_passed"),
     ]:
         assert service.expect(409, name, "POST", path, body) == {"error": word}
 
