@@ -41,6 +41,7 @@ fn component(node: Node) -> Component {
 }
 
 fn draft_test(node: Node) -> DraftTest {
+  refuse_other_fields(node, ["key", "uses", "after"])
   DraftTest {
     key: key(node.at("key")),
     uses: keys(node.get("uses")),
@@ -103,6 +104,7 @@ fn handover(object: Node) -> Handover {
 // Only a defect has to have a note.
 fn report(object: Node) -> Report {
   require_fields(object, ["severity", "note"])
+  refuse_other_fields(object, ["severity", "note", "component", "test"])
   if text(object.at("note")).is_empty() { fail Refusal.invalid_field.error() }
 
   subject: Subject = match (object.get("component"), object.get("test")) {
@@ -152,6 +154,11 @@ fn require_fields_of_items(list: Node, fields: [Str]) {
   for item in list.as_list() else return {
     if item.as_object() is not none { require_fields(item, fields) }
   }
+}
+
+// For an object whose optional fields say what gets voided, so that a misspelled one isn't skipped.
+fn refuse_other_fields(object: Node, fields: [Str]) {
+  object.deny_unknown_names(fields) catch _ { fail Refusal.invalid_field.error() }
 }
 
 fn valid<T>(take value: T?) -> T { value else fail Refusal.invalid_field.error() }
