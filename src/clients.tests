@@ -61,8 +61,20 @@ pub fn add_lift() {
 // The helpers below act on lift 1, unless they're given another id.
 pub fn shown_lift() -> Reply { client("ann").get("/lifts/1") }
 
-pub fn record(test: Str, result: Str = "pass", by: Str = "ann", id: Int = 1) -> Reply {
-  client(by).post("/lifts/{id}/tests/{test}/records", json.object().put("result", result).finish())
+// Starts a body, with a revision if one is given.
+fn body_at(revision: Int?) -> json.Writer {
+  json.object().put("revision", revision else return json.object())
+}
+
+pub fn record(
+  test: Str,
+  result: Str = "pass",
+  by: Str = "ann",
+  id: Int = 1,
+  revision: Int? = none,
+) -> Reply {
+  body = body_at(revision).put("result", result).finish()
+  client(by).post("/lifts/{id}/tests/{test}/records", body)
 }
 
 pub fn witness(
@@ -101,8 +113,8 @@ pub fn raise(
   client(by).post("/lifts/{id}/defects", body.finish())
 }
 
-pub fn fix(defect: Int, by: Str = "ann", id: Int = 1) -> Reply {
-  client(by).post("/lifts/{id}/defects/{defect}/fixes", `{}`)
+pub fn fix(defect: Int, by: Str = "ann", id: Int = 1, revision: Int? = none) -> Reply {
+  client(by).post("/lifts/{id}/defects/{defect}/fixes", body_at(revision).finish())
 }
 
 pub fn review(
@@ -122,8 +134,9 @@ pub fn change_team(
   owner: Str? = none,
   by: Str = "ann",
   id: Int = 1,
+  revision: Int? = none,
 ) -> Reply {
-  var body = json.object().put("installers", installers).put("inspectors", inspectors)
+  var body = body_at(revision).put("installers", installers).put("inspectors", inspectors)
   if owner is some(name) { body = body.put("owner", name) }
   client(by).post("/lifts/{id}/team", body.finish())
 }

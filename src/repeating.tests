@@ -1,7 +1,8 @@
 // A record, a fix or a change of team that names the revision that it was meant for (R23).
 import server/scenarios { Reply }
 import ./clients {
-  add_lift, change_team, client, outcome, raise, record, refit, review, shown_lift, with_server,
+  add_lift, change_team, client, fix, hand_over, outcome, pass_and_accept, raise, record, refit,
+  review, shown_lift, with_server,
 }
 
 with scenarios
@@ -38,5 +39,68 @@ test "a change of team that's sent again doesn't put back someone who was taken 
     _ = change_team(["ann"], ["bob"])
     expect outcome(send("team", team)) == "409 stale"
     expect outcome(client("eve").get("/lifts/1")) == "404 not_found"
+  })
+}
+
+test "the current revision is taken, and no entry shows it" {
+  with_server(() => {
+    add_lift()
+    _ = raise("minor")
+    for reply in [
+      record("hold", revision: 1),
+      fix(1, revision: 2),
+      change_team(["ann"], ["bob"], revision: 3),
+    ] {
+      expect outcome(reply) == "201" and not reply.body.contains("revision")
+    }
+
+    expect not client("ann").get("/lifts/1/history").body.contains("revision")
+  })
+}
+
+test "a revision has the handover's form, which outranks a bad team but not a missing field" {
+  with_server(() => {
+    add_lift()
+    _ = raise("minor")
+    for revision in ["-1", "1000000001", "1.0", "1e0", `"1"`, "null"] {
+      head = `{"revision":` + revision
+      whole = head + `,"result":"pass","installers":["zed"],"inspectors":["bob"]}`
+      for path in ["tests/hold/records", "defects/1/fixes", "team"] {
+        expect outcome(send(path, whole)) == "400 invalid_field"
+      }
+
+      for path in ["tests/hold/records", "team"] {
+        expect outcome(send(path, head + "}")) == "400 missing_field"
+      }
+    }
+  })
+}
+
+test "a stale revision comes after a bad team and a handover, and before any rule's word" {
+  with_server(() => {
+    add_lift()
+    _ = [raise("major", test: "force"), raise("minor"), fix(2)]
+    for revision in [2, 4, 1_000_000_000] {
+      for reply in [
+        record("force", revision: revision),
+        record("stop", revision: revision),
+        fix(2, revision: revision),
+      ] {
+        expect outcome(reply) == "409 stale"
+      }
+    }
+
+    _ = [fix(1), review(1, 4)]
+    pass_and_accept(["hold", "stop", "force"])
+    expect outcome(record("hold", revision: 0)) == "409 stale"
+    expect outcome(change_team(["zed"], ["bob"], revision: 0)) == "422 bad_team"
+    expect outcome(hand_over(11)) == "201"
+    for reply in [
+      record("hold", revision: 0),
+      fix(2, revision: 0),
+      change_team(["ann"], ["bob"], revision: 0),
+    ] {
+      expect outcome(reply) == "409 handed_over"
+    }
   })
 }

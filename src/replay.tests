@@ -225,14 +225,18 @@ fn Model.check(edit self, reply: Reply, refusal: Text?, reader: Str? = none) {
   @expect_shown()
 }
 
-fn Model.record(edit self, by: Str, key: Str, passes: Bool) {
+// The optional revision of a record, a fix or a change of team.
+fn Model.revision_for(self, aim: Aim?) -> Int? { (try aim).at(@revision) }
+
+fn Model.record(edit self, by: Str, key: Str, passes: Bool, aim: Aim? = none) {
   refusal = @refusal(by, @installers, [
+    (aim is some(:off(_)), "stale"),
     (passes and @states[key] is "passed" | "witnessed", "already_passed"),
     (not @holding(key).is_empty(), "held"),
     (not @test(key).after.all(each => @states[each] is "passed" | "witnessed"), "prerequisite"),
   ])
 
-  reply = record(key, if passes { "pass" } else { "fail" }, by, @id)
+  reply = record(key, if passes { "pass" } else { "fail" }, by, @id, @revision_for(aim))
   @check(reply, refusal)
   if refusal == "409 held" {
     expect reply.json_at("defects") == json.encode(@holding(key))
@@ -271,13 +275,16 @@ fn Model.raise(edit self, by: Str, severity: Str, part: Str, key: Str) {
   @check(raise(severity, part, key, by, @id), refusal)
 }
 
-fn Model.fix(edit self, by: Str, seq: Int) {
+fn Model.fix(edit self, by: Str, seq: Int, aim: Aim? = none) {
   refusal: Text? = match @defects.get(seq) {
-    some(defect) => @refusal(by, @installers, [(defect.state != "open", "not_open")])
+    some(defect) => @refusal(by, @installers, [
+      (aim is some(:off(_)), "stale"),
+      (defect.state != "open", "not_open"),
+    ])
     none => "404 not_found"
   }
 
-  @check(fix(seq, by, @id), refusal)
+  @check(fix(seq, by, @id, @revision_for(aim)), refusal)
 }
 
 fn Model.review(edit self, by: Str, seq: Int, accepts: Bool, aim: Aim = :exact) {
@@ -307,16 +314,23 @@ fn Model.hand_over(edit self, by: Str, aim: Aim) {
   @check(hand_over(revision, by, @id), refusal)
 }
 
-fn Model.change_team(edit self, by: Str, installers: [Text], inspectors: [Text], owner: Str?) {
+fn Model.change_team(
+  edit self,
+  by: Str,
+  installers: [Text],
+  inspectors: [Text],
+  owner: Str?,
+  aim: Aim? = none,
+) {
   members = installers + inspectors
   is_valid = Set.of(members).size == members.size and installers.has(owner else @owner)
   refusal: Text? = if @is_seen_by(by) and by == @owner and not is_valid {
     "422 bad_team"
   } else {
-    @refusal(by, [@owner], [])
+    @refusal(by, [@owner], [(aim is some(:off(_)), "stale")])
   }
 
-  reply = change_team(installers, inspectors, owner, by, @id)
+  reply = change_team(installers, inspectors, owner, by, @id, @revision_for(aim))
   @check(reply, refusal, if refusal is none { inspectors[0] } else { none })
   if refusal is none {
     expect @installers == installers and @inspectors == inspectors and @owner == (owner else by)
@@ -327,6 +341,23 @@ fn Model.delete(edit self, by: Str) {
   refusal = @refusal(by, [@owner], [(@revision > 0, "has_history")])
   expect outcome(client(by).delete("/lifts/{@id}")) == (refusal else "200")
   if refusal is none { @is_deleted = true }
+}
+
+// Sends an entry's call again, with the revision that it was made at. Whatever has happened since,
+// that's refused. A replacement or a defect takes no revision, so either may run again.
+fn Model.repeat(self, entry: Str) {
+  made = json.parse(entry)
+  path = match made.at("kind").text() {
+    "record" => "tests/{made.at("test").text()}/records"
+    "witness" => "tests/{made.at("test").text()}/witness"
+    "fix" => "defects/{made.at("defect").int()}/fixes"
+    "review" => "defects/{made.at("defect").int()}/review"
+    "team" | "handover" => made.at("kind").text()
+    else => return
+  }
+
+  body = "\{\"revision\":{made.at("seq").int() - 1},{entry[1..]}"
+  expect client(made.at("by").text()).post("/lifts/{@id}/{path}", body).status() is 403 | 404 | 409
 }
 
 type Person = ann | bob | cy | di | eve
@@ -365,15 +396,16 @@ fn Rota.list(self, first: Person, role: Role) -> List<Text> {
 }
 
 type Call =
-  | record(Pick, passes: Bool)
+  | record(Pick, passes: Bool, Aim?)
   | witness(Pick, accepts: Bool, Aim)
   | refit(Pick, is_stale: Bool, Serial)
   | raise(is_minor: Bool, Named)
-  | fix(Pick)
+  | fix(Pick, Aim?)
   | review(Pick, accepts: Bool, Aim)
-  | change_team(Rota)
+  | change_team(Rota, Aim?)
   | hand_over(Aim)
   | delete
+  | repeat_latest
   // Single calls seldom get far, so the rest take every test or defect a stage further.
   | pass_all
   | accept_all
@@ -389,7 +421,7 @@ fn Model.make(edit self, call: Call, caller: Person? = none) {
   owner: Text = caller?.name else @owner
   (tests, parts) = (@states.keys(), @serials.keys())
   match call {
-    :record(pick, passes) => @record(installer, tests[pick % tests.size], passes)
+    :record(pick, passes, aim) => @record(installer, tests[pick % tests.size], passes, aim)
     :witness(pick, accepts, aim) => @witness(inspector, tests[pick % tests.size], accepts, aim)
     :refit(pick, is_stale, serial) =>
       @refit(installer, parts[pick % parts.size], is_stale, serial.name)
@@ -404,16 +436,18 @@ fn Model.make(edit self, call: Call, caller: Person? = none) {
 
       @raise(inspector, if is_minor { "minor" } else { "major" }, part, key)
     }
-    :fix(pick) => @fix(installer, @defect_seq(pick))
+    :fix(pick, aim) => @fix(installer, @defect_seq(pick), aim)
     :review(pick, accepts, aim) => @review(inspector, @defect_seq(pick), accepts, aim)
     :hand_over(aim) => @hand_over(inspector, aim)
-    :change_team(rota) => @change_team(
+    :change_team(rota, aim) => @change_team(
       owner,
       rota.list(rota.installer, :installer),
       rota.list(rota.inspector, :inspector),
       if rota.names_owner { rota.installer.name } else { none },
+      aim,
     )
     :delete => @delete(owner)
+    :repeat_latest => for entry in @entries.last_items(12) { @repeat(entry) }
     :pass_all => for key in tests { @record(installer, key, true) }
     :accept_all => for key in tests { @witness(inspector, key, true) }
     :pass_all_and_reject(pick) => {
