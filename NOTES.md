@@ -7,6 +7,9 @@
    person is the only inspector, the owner has to name another before the run can be witnessed.
 2. Does rule 4 cover the review of one's own fix? It's taken to, since a fix has always needed a
    second person to close it. So that review is refused in the same way.
+3. Should a `fail` with a stale `revision` count anyway? The ticket makes no exception for it, so it
+   gets 409 `stale` like any record (R23), and rule 15 is taken to be about runs that were recorded.
+   Until the installer sends it again, the earlier pass can still be accepted and handed over.
 
 ## Rules that must always hold
 1. A lift is never handed over until every test is witnessed, and nothing changes it afterward.
@@ -39,7 +42,7 @@
   the team. So is an empty `owner`. A malformed key in `uses` or `after` is `invalid_field`.
 - A change of team is history, so a lift can't be deleted after one.
 - A minor defect that isn't closed at the handover stays as it is, since that lift can't be changed.
-- An `idempotency-key` header is ignored, so a repeated call runs again.
+- An `idempotency-key` header is ignored, so it doesn't stop a repeated call from running again.
 - A GET route also answers HEAD.
 - If a call has `sec-fetch-site`, that alone says where it's from, and only `same-origin` and `none`
   are the service's own. Otherwise its `origin` is another's unless it names the call's host and

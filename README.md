@@ -24,9 +24,15 @@ and hands the lift over:
       "installers": ["ann"], "inspectors": ["bob"],
       "components": [{"key": "brake", "serial": "B1"}],
       "tests": [{"key": "hold", "uses": ["brake"]}]}'
-    curl 127.0.0.1:8080/lifts/1/tests/hold/records -H "$ann" -d '{"result": "pass"}'
+    curl 127.0.0.1:8080/lifts/1/tests/hold/records -H "$ann" -d '{"result": "pass", "revision": 0}'
     curl 127.0.0.1:8080/lifts/1/tests/hold/witness -H "$bob" -d '{"record": 1, "verdict": "accept"}'
     curl 127.0.0.1:8080/lifts/1/handover -H "$bob" -d '{"revision": 2}'
+
+Send the lift's current `revision` with each record, fix and change of team. A late repeat then gets
+409 `stale`. A repeat without it runs again, and can count an old pass for a new part, undo the
+rejection of a fix or put back someone who was taken off. After `stale`, read the history, and send
+the call with the new revision only if it isn't there and still applies. A `fail` that got `stale`
+wasn't recorded.
 
 If your client is a page on another origin and its calls have a cookie, send each POST with
 one `content-type: application/json`. A POST that has no content type, or a form's, or `text/plain`,

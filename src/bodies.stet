@@ -55,7 +55,7 @@ fn number(node: Node) -> Number { valid(Number.of(valid(node.as_int()))) }
 fn serial(node: Node) -> Serial { valid(Serial.of(text(node))) }
 fn verdict(node: Node) -> Verdict { valid(Verdict.from_name(text(node))) }
 
-pub data NewEntry { action: Action, note: Note }
+pub data NewEntry { action: Action, note: Note, revision: Number? }
 
 // `by` is the caller, and `callers` is everyone who has a token.
 pub fn new_entry(target: Target, body: [u8], by: Str, callers: [Text]) -> NewEntry {
@@ -71,9 +71,16 @@ pub fn new_entry(target: Target, body: [u8], by: Str, callers: [Text]) -> NewEnt
     :team => :team(new_team(doc.root(), by, callers))
   }
 
-  NewEntry { action, note: note(doc.root()) }
+  revision = if target is :record(_) | :fix(_) | :team {
+    optional_revision(doc.root())
+  } else {
+    none
+  }
+
+  NewEntry { action, note: note(doc.root()), revision }
 }
 
+fn optional_revision(object: Node) -> Number? { number(try object.get("revision")) }
 fn note(object: Node) -> Note { valid(Note.of(text(object.get("note") else return ""))) }
 
 fn record(test: Key, object: Node) -> Record {
@@ -127,7 +134,7 @@ fn new_team(object: Node, by: Str, callers: [Text]) -> Team {
   require_fields(object, ["installers", "inspectors"])
   (installers, inspectors) = (names(object.at("installers")), names(object.at("inspectors")))
   owner: Text = if object.get("owner") is some(node) { text(node) } else { by }
-  _ = note(object)  // An invalid note outranks a bad team.
+  _ = (note(object), optional_revision(object))  // An invalid field outranks a bad team.
   Team.of(owner, installers, inspectors, callers) else fail Refusal.bad_team.error()
 }
 

@@ -88,10 +88,11 @@ pub fn Lift.deletion_refusal(self, caller: Str) -> Refusal? {
 pub type Outcome = done(List<Key>) | refused(Refusal)
 
 // Takes an action, if the caller may and the rules allow it. Nothing else changes a lift.
-pub fn Lift.step(edit self, caller: Str, action: Action) -> Outcome {
+// `revision` is the one that the caller meant it for, if they said.
+pub fn Lift.step(edit self, caller: Str, action: Action, revision: Number? = none) -> Outcome {
   // P4
   claim never panics
-  claim (result is :done(_)) == (old self).allows(caller, action)
+  claim (result is :done(_)) == ((old self).allows(caller, action) and (old self).is_at(revision))
   claim if result is :done(_) { @revision == old @revision + 1 } else { self == old self }
   claim if (old self).is_witnessed_in_order() { @is_witnessed_in_order() }
 
@@ -115,8 +116,9 @@ pub fn Lift.step(edit self, caller: Str, action: Action) -> Outcome {
     @is_all_witnessed() and @is_every_major_closed()
   }
 
-  // Bad news about a test never leaves the lift ready for a handover, even if it's refused.
-  claim if (old self).is_bad_news(caller, action) {
+  // Bad news about a test never leaves the lift ready for a handover, even if it's refused, unless
+  // it gave a stale revision (R23).
+  claim if (old self).is_bad_news(caller, action) and (old self).is_at(revision) {
     every inspector: Text, handover: Handover { not @allows(inspector, :handover(handover)) }
   }
 
@@ -143,7 +145,7 @@ pub fn Lift.step(edit self, caller: Str, action: Action) -> Outcome {
     }
   }
 
-  if @refusal(caller, action) is some(refusal) { return :refused(refusal) }
+  if @refusal(caller, action, revision) is some(refusal) { return :refused(refusal) }
 
   proof seqs_ascend(self)
   before = copy @states
@@ -206,13 +208,14 @@ fn Lift.fail_test(edit self, test: Key) {
 }
 
 // Why the action would be refused, in the order of SPEC.md's table of failures.
-fn Lift.refusal(self, caller: Str, action: Action) -> Refusal? {
-  claim (result is none) == @allows(caller, action)
+fn Lift.refusal(self, caller: Str, action: Action, revision: Number? = none) -> Refusal? {
+  claim (result is none) == (@allows(caller, action) and @is_at(revision))
 
   proof seqs_ascend(self)
   if @access_refusal(caller, action.target()) is some(refusal) { return refusal }
   if action is :defect(report) and not @has_subject(report.subject) { return :bad_target }
   if @status == :handed_over { return :handed_over }
+  if revision is some(meant) and meant != @revision { return :stale }
 
   by_rule = match action {
     :record(record) => @record_refusal(record)

@@ -50,6 +50,11 @@ pub spec fn Lift.allows(self, caller: Str, action: Action) -> Bool {
   }
 }
 
+// Whether a call gave the current revision, or none (R23).
+pub spec fn Lift.is_at(self, revision: Number?) -> Bool {
+  if revision is some(given) { given == @revision }
+}
+
 // Whether this is the lift that a successful action makes of `was`, in every field, and `voided` is
 // the tests that became void, in plan order.
 pub spec fn Lift.follows(self, was: Lift, action: Action, voided: [Key]) -> Bool {

@@ -141,3 +141,17 @@ test "a run that races its installer's removal never comes after it" {
     expect outcomes is ("201", 2) | ("404 not_found", 1)
   })
 }
+
+test "of calls that race with the same revision, exactly one succeeds" {
+  with_server(() => {
+    add_lift()
+    outcomes = simulate(only: [], () => {
+      tasks.all(
+        () => outcome(record("hold", "fail", "cy", revision: 0)),
+        () => outcome(change_team(["ann", "cy"], ["bob"], revision: 0)),
+      )
+    })
+
+    expect outcomes is ("201", "409 stale") | ("409 stale", "201")
+  })
+}

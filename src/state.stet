@@ -5,7 +5,7 @@ import error
 import server/saved_state { Tx }
 import server/store
 import ./defects { Defect }
-import ./entries { Action, Entry, Note }
+import ./entries { Action, Entry, Note, Number }
 import ./lift { Lift }
 import ./plan { Key, Plan }
 import ./refusals { Refusal }
@@ -160,6 +160,7 @@ pub fn State.append(
   at: Moment,
   note: Note,
   action: Action,
+  revision: Number? = none,
   caps: Caps = Caps {},
 ) -> Appended {
   // It adds an entry whenever the rules allow the action, and otherwise changes nothing. A proof
@@ -167,6 +168,7 @@ pub fn State.append(
   claim succeeds == (old self).is_member(by, id)
   claim if (old @lifts).row(id) is some(was)
       and was.allows(by, action)
+      and was.is_at(revision)
       and (old self).is_impartial(id, by, action) {
     succeeds
       and (result is :added(_, _)
@@ -202,7 +204,7 @@ pub fn State.append(
 
   var lift = @lift_for(by, id)
   spec was = lift
-  match lift.step(by, action) {
+  match lift.step(by, action, revision) {
     :refused(refusal) => :refused(refusal)
     :done(_) if action is :team(team) and team.owner != by and @is_at_cap(team.owner, caps) =>
       :refused(:limit)

@@ -176,16 +176,17 @@ test "a lift counts toward its current owner, and can't be passed to one who is 
   var state = State {}
   (caps, now) = (Caps { per_owner: 1 }, Moment.epoch())
   for owner in ["ann", "cy"] { _ = state.add_lift(new_lift(owner), caps) }
-  expect state.append(1, "ann", now, "", :team(team_of("cy")), caps) is :refused(:limit)
-  expect state.append(1, "ann", now, "", :team(team_of("ann")), caps) is :added(1, _)
+  expect state.append(1, "ann", now, "", :team(team_of("cy")), caps: caps) is :refused(:limit)
+  expect state.append(1, "ann", now, "", :team(team_of("cy")), 1, caps) is :refused(:stale)
+  expect state.append(1, "ann", now, "", :team(team_of("ann")), caps: caps) is :added(1, _)
 
   state.delete_lift("cy", 2)
-  expect state.append(1, "ann", now, "", :team(team_of("cy")), caps) is :added(2, _)
+  expect state.append(1, "ann", now, "", :team(team_of("cy")), caps: caps) is :added(2, _)
   expect state.add_lift(new_lift("cy"), caps) fails e and e.code == "limit"
   expect state.add_lift(new_lift("ann"), caps) == 3
 
   state.finish_lift()
-  expect state.append(1, "cy", now, "", :team(team_of("ann")), caps) is :refused(:handed_over)
+  expect state.append(1, "cy", now, "", :team(team_of("ann")), caps: caps) is :refused(:handed_over)
 }
 
 // Has lift 1 pass its test, and hands it over. That takes three entries.

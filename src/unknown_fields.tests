@@ -97,7 +97,11 @@ test "an unknown field anywhere else is ignored" {
     expect outcome(client("ann").post("/lifts", with_field(plan, "afer", value))) == "201"
     expect outcome(raise("minor")) == "201"
     for (by, path, body) in [
-      ("ann", "components/brake/replacements", `{"old_serial":"B1","new_serial":"B2","revision":0}`),
+      (
+        "ann",
+        "components/brake/replacements",
+        `{"old_serial":"B1","new_serial":"B2","revision":0}`,
+      ),
       ("ann", "defects/1/fixes", `{"note":"x"}`),
       ("bob", "defects/1/review", `{"fix":3,"verdict":"accept","revision":0}`),
       ("ann", "tests/hold/records", `{"result":"pass"}`),
