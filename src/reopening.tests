@@ -1,0 +1,50 @@
+// A replacement reopens the fixed defects that it may have undone (R15).
+import server/scenarios
+import ./clients {
+  add_lift, client, fix, has_fields, outcome, raise, record, refit, review, with_server,
+}
+
+with scenarios
+
+fn defect_states() -> List<Text> {
+  listed = client("bob").get("/lifts/1/defects")
+  List.filled_by(listed.int_at("defects.size"), at => listed.text_at("defects.{at}.state"))
+}
+
+test "a fix can't be accepted once the faulty part is back in, and the defect needs a new one" {
+  with_server(() => {
+    add_lift()
+    _ = [raise("major", component: "brake"), refit("brake", "B1", "B2"), fix(1), record("hold")]
+    expect has_fields(refit("brake", "B2", "B1"), `{"seq":5,"voided":["hold"]}`)
+    for verdict in ["accept", "reject"] { expect outcome(review(1, 3, verdict)) == "409 not_fixed" }
+    expect client("bob").get("/lifts/1/defects").int_at("defects.0.fix") == 3
+    expect has_fields(record("hold"), `{"error":"held","defects":[1]}`)
+
+    _ = [refit("brake", "B1", "B2"), fix(1)]
+    expect outcome(review(1, 3)) == "409 stale"
+    expect outcome(review(1, 7)) == "201"
+
+    expect outcome(refit("brake", "B2", "B1")) == "201"
+    expect defect_states() == ["closed"]
+  })
+}
+
+test "a replacement reopens just the defects that name its component or a test that depends on it" {
+  severity = each("major", "minor")
+  with_server(() => {
+    add_lift()
+    for (component, test) in [
+      ("brake", ""),
+      ("", "hold"),
+      ("", "stop"),
+      ("door", ""),
+      ("", "force"),
+      ("", ""),
+    ] {
+      _ = fix(raise(severity, component, test).int_at("seq"))
+    }
+
+    _ = refit("brake", "B1", "B2")
+    expect defect_states() == ["open", "open", "open", "fixed", "fixed", "fixed"]
+  })
+}
