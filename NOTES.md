@@ -33,6 +33,8 @@
 14. Someone who has been taken off a lift is an outsider to it, until they're put back.
 15. A failed or rejected run blocks the handover until that test, and every test that has it as a
     prerequisite through any chain, has been run again and witnessed.
+16. A fix can't be accepted if, since it was made, a component was replaced that its defect names, or
+    that its defect's test depends on. A replacement by a build that reopened no defects doesn't count.
 
 ## Other rules that a user would notice
 - If a JSON object repeats a name, the last value counts.

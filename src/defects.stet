@@ -1,6 +1,6 @@
 // A lift's defects, and the tests that they cover (R15 to R17).
 import ./entries { Report }
-import ./plan { Plan, TestState }
+import ./plan { Key, Plan, TestState }
 import ./voiding { Cause }
 
 pub type DefectState = open | fixed | closed
@@ -22,6 +22,17 @@ pub spec fn covers(plan: Plan, report: Report, at: Int) -> Bool {
   report.severity == :major and match report.subject {
     :component(key) => voiding.depends(plan, at, :replaced(key))
     :test(key) => voiding.depends(plan, at, :faulty(key))
+    :neither => false
+  }
+}
+
+// Whether the defect names this component, or a test that depends on it (R15).
+pub spec fn concerns(plan: Plan, report: Report, component: Key) -> Bool {
+  match report.subject {
+    :component(key) => key == component
+    :test(key) => any at, test in plan.tests {
+      test.key == key and voiding.depends(plan, at, :replaced(component))
+    }
     :neither => false
   }
 }

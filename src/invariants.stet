@@ -217,6 +217,45 @@ pub proof fn no_major_defect_is_handed_over(state: State, id: Int, seq: Int) {
   }
 }
 
+// Whether entry `seq`, if it's a replacement, has left no earlier fix that it may have undone up
+// for review. That may be false of one that an older build saved, so it's no part of `is_valid`.
+// `State.rules` proves that it's true of each new entry, and stays true.
+pub spec fn State.is_heeded(self, id: Int, seq: Int) -> Bool {
+  if @lifts.row(id) is some(lift)
+      and @history.row((id, seq)) is some(entry)
+      and entry.action is :replacement(replacement) {
+    every defect in lift.defects {
+      if defect.state == :fixed
+          and defects.concerns(lift.plan, defect.report, replacement.component) {
+        defect.fix is some(fix) and fix > seq
+      }
+    }
+  }
+}
+
+pub spec fn State.still_heeds(self, before: State) -> Bool {
+  every id: Int, seq: Int {
+    if before.is_heeded(id, seq) { @is_heeded(id, seq) }
+  }
+}
+
+// P15, worded from the history. If entry `seq` came after a fix, and replaced a component that the
+// defect concerns, then nobody can accept that fix.
+pub proof fn no_undone_fix_is_accepted(state: State, id: Int, seq: Int, by: Str, review: Review) {
+  require state.is_valid() and state.is_heeded(id, seq)
+  claim if state.lifts.row(id) is some(lift)
+      and state.history.row((id, review.defect)) is some(raised)
+      and raised.action is :defect(report)
+      and seq > review.fix
+      and state.history.row((id, seq)) is some(entry)
+      and entry.action is :replacement(replacement)
+      and defects.concerns(lift.plan, report, replacement.component) {
+    not lift.allows(by, :review(review))
+  }
+
+  if state.lifts.row(id) is some(saved) { seqs_ascend(saved) }
+}
+
 // Whether each lift whose team has changed has the team of its latest change.
 pub spec fn State.are_teams_borne_out(self) -> Bool {
   every id: Int, seq: Int {

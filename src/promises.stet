@@ -110,6 +110,12 @@ pub spec fn Lift.defect_after(self, action: Action, defect: Defect) -> Defect {
       ..defect,
       state: if review.verdict == :accept { :closed } else { :open },
     }
+    :replacement(replacement)
+      if defect.state == :fixed
+        and defects.concerns(@plan, defect.report, replacement.component) => Defect {
+          ..defect,
+          state: :open,
+        }
     else => defect
   }
 }

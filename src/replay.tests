@@ -105,6 +105,12 @@ fn Model.replay(edit self, entry: json.Node) {
       part = entry.at("component").text()
       @serials[part] = entry.at("new_serial").text()
       reached = keys.filter(each => @depends(each, part))
+      for defect in @defects.values() {
+        is_named = defect.component == part or (defect.test is some(key) and @depends(key, part))
+        if is_named and defect.state == "fixed" {
+          @defects[defect.seq] = ModelDefect { ..defect, state: "open" }
+        }
+      }
     }
     "defect" => {
       @defects[@revision] = ModelDefect {
@@ -411,6 +417,7 @@ type Call =
   | accept_all
   | pass_all_and_reject(Pick)
   | close_all
+  | raise_fix_and_refit(is_minor: Bool, Named, Pick)
   | work_and_swap_roles(accepts: Bool)
   | raise_fix_and_retest(Named, accepts: Bool?)  // none leaves the fix unreviewed
 
@@ -456,6 +463,13 @@ fn Model.make(edit self, call: Call, caller: Person? = none) {
     }
     :close_all => for seq in @outstanding() {
       @fix(installer, seq)
+      @review(inspector, seq, true)
+    }
+    :raise_fix_and_refit(is_minor, named, pick) => {
+      seq = @revision + 1
+      @make(:raise(is_minor, named), caller)
+      @fix(installer, seq)
+      @refit(installer, parts[pick % parts.size], false, "new at {seq}")
       @review(inspector, seq, true)
     }
     :work_and_swap_roles(accepts) => {

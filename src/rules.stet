@@ -103,6 +103,7 @@ pub State is saved_state.Stored {
     if not tx.skips_proof {
       proved require if before.is_valid() { keeps_history }
       proved require if before.is_valid() { after.is_valid() }
+      proved require if before.is_valid() { after.still_heeds(before) }
     }
   }
 }

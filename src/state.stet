@@ -5,8 +5,8 @@ import error
 import server/saved_state { Tx }
 import server/store
 import ./defects { Defect }
-import ./entries { Action, Entry, Note, Number }
-import ./lift { Lift }
+import ./entries { Action, Entry, Note, Number, Review }
+import ./lift { Lift, seqs_ascend }
 import ./plan { Key, Plan }
 import ./refusals { Refusal }
 import ./team { Team }
@@ -199,8 +199,9 @@ pub fn State.append(
     @history.differs_only_at(old @history, (id, seq))
   }
 
-  // `State.rules` asks this of every change, and the lemmas below show it for this one.
+  // `State.rules` asks these of every change, and the lemmas below show them for this one.
   claim if (old self).is_valid() { @is_valid() }
+  claim if (old self).is_valid() { @still_heeds(old self) }
 
   var lift = @lift_for(by, id)
   spec was = lift
@@ -217,6 +218,10 @@ pub fn State.append(
       prove if (old self).is_valid() { @is_valid() } by {
         tests_stay_borne_out(old self, self, id, was, saved_lift, entry)
         defects_stay_borne_out(old self, self, id, was, saved_lift, entry)
+      }
+
+      prove if (old self).is_valid() { @still_heeds(old self) } by {
+        replacements_stay_heeded(old self, self, id, was, saved_lift, entry)
       }
 
       :added(seq, entry)

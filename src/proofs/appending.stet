@@ -89,3 +89,15 @@ proof fn defects_stay_borne_out(
     }
   }
 }
+
+proof fn replacements_stay_heeded(
+  before: State,
+  after: State,
+  id: Int,
+  was: Lift,
+  lift: Lift,
+  entry: Entry,
+) {
+  require appends(before, after, id, was, lift, entry) and before.is_numbered()
+  claim after.still_heeds(before)
+}
