@@ -34,6 +34,10 @@ rejection of a fix or put back someone who was taken off. After `stale`, read th
 the call with the new revision only if it isn't there and still applies. A `fail` that got `stale`
 wasn't recorded.
 
+If a fix takes a new part, record the replacement before the fix. A replacement reopens each `fixed`
+defect that names that component or a test that depends on it, and the defect then needs a new fix.
+A `closed` defect stays closed even if the faulty part goes back in, so raise a new one.
+
 If your client is a page on another origin and its calls have a cookie, send each POST with
 one `content-type: application/json`. A POST that has no content type, or a form's, or `text/plain`,
 gets 401 even with a good token, and so does any call with an `upgrade` header. The token goes in

@@ -37,6 +37,51 @@ pub spec fn concerns(plan: Plan, report: Report, component: Key) -> Bool {
   }
 }
 
+// A replacement has already voided each test that a defect which it reopens covers.
+pub proof fn reopened_cover_dependents(plan: Plan, component: Key) {
+  claim every report: Report, at: Int {
+    if 0 <= at < plan.tests.size
+        and concerns(plan, report, component)
+        and covers(plan, report, at) {
+      voiding.depends(plan, at, :replaced(component))
+    }
+  }
+
+  prove every at in 0..plan.tests.size {
+    every other, test in plan.tests {
+      if voiding.depends(plan, at, :faulty(test.key))
+          and voiding.depends(plan, other, :replaced(component)) {
+        voiding.depends(plan, at, :replaced(component))
+      }
+    }
+  } by {
+    voiding.dependence_chains(plan, at, other, :replaced(component))
+  }
+}
+
+// The defects once the component's replacement has reopened the fixed ones that concern it.
+pub fn reopen(plan: Plan, defects: [Defect], component: Key) -> List<Defect> {
+  claim result.size == defects.size and every i, defect in defects {
+    result[i]
+      == if defect.state == :fixed and concerns(plan, defect.report, component) {
+        Defect { ..defect, state: :open }
+      } else {
+        defect
+      }
+  }
+
+  tests = voiding.dependents(plan, :replaced(component))
+  defects.map(defect => {
+    is_undone = defect.state == :fixed and match defect.report.subject {
+      :component(key) => key == component
+      :test(key) => tests.has(key)
+      :neither => false
+    }
+
+    if is_undone { Defect { ..defect, state: :open } } else { defect }
+  })
+}
+
 // The cause whose dependents are the tests that the defect covers.
 fn cause_of(report: Report) -> Cause? {
   if report.severity == :minor { return none }

@@ -167,6 +167,8 @@ pub fn Lift.step(edit self, caller: Str, action: Action, revision: Number? = non
       @serials[@plan.component_at(replacement.component)] = replacement.new_serial
       proof voiding.dependence_spreads(@plan, :replaced(replacement.component))
       @states = voiding.void(@plan, @states, :replaced(replacement.component))
+      proof defects.reopened_cover_dependents(@plan, replacement.component)
+      @defects = defects.reopen(@plan, @defects, replacement.component)
     }
     :handover(_) => @status = :handed_over
     :defect(report) => {

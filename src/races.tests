@@ -155,3 +155,15 @@ test "of calls that race with the same revision, exactly one succeeds" {
     expect outcomes is ("201", "409 stale") | ("409 stale", "201")
   })
 }
+
+test "an acceptance of a fix that races a replacement never comes after it" {
+  with_server(() => {
+    add_lift()
+    _ = [raise("major", component: "brake"), fix(1)]
+    outcomes = simulate(only: [], () => {
+      tasks.all(() => outcome(review(1, 2)), () => refit("brake", "B1", "B2").int_at("seq"))
+    })
+
+    expect outcomes is ("201", 4) | ("409 not_fixed", 3)
+  })
+}

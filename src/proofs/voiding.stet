@@ -38,6 +38,26 @@ pub proof fn dependence_spreads(plan: Plan, cause: Cause) {
   }
 }
 
+// A test that leads to another depends on whatever that one does.
+pub proof fn dependence_chains(plan: Plan, at: Int, other: Int, cause: Cause) {
+  require 0 <= at < plan.tests.size and 0 <= other < plan.tests.size
+  claim if depends(plan, at, :faulty(plan.tests[other].key)) and depends(plan, other, cause) {
+    depends(plan, at, cause)
+  }
+
+  decreases at
+
+  depends_by_one_step(plan, at, :faulty(plan.tests[other].key))
+  depends_by_one_step(plan, at, cause)
+  prove every earlier in plan.tests[at].after {
+    if depends(plan, earlier, :faulty(plan.tests[other].key)) and depends(plan, other, cause) {
+      depends(plan, earlier, cause)
+    }
+  } by {
+    dependence_chains(plan, earlier, other, cause)
+  }
+}
+
 proof fn lengthen(plan: Plan, chain: Chain, earlier: Int, at: Int, cause: Cause) {
   require leads(plan, chain, earlier, cause) and is_prerequisite(plan, earlier, at)
   claim depends(plan, at, cause)
