@@ -1,0 +1,68 @@
+// Someone who has worked on a lift never signs it off (R22).
+import server/scenarios { kill, start }
+import ./clients {
+  add_lift, change_team, client, fix, hand_over, outcome, pass_and_accept, raise, record, refit,
+  review, with_server, witness,
+}
+
+with scenarios
+
+test "after any record, replacement or fix, an inspector can't witness, review or hand over" {
+  work = each("pass", "fail", "replacement", "fix")
+  with_server(() => {
+    add_lift()
+    _ = raise("minor")
+    _ = match work {
+      "replacement" => refit("brake", "B1", "B2", by: "cy")
+      "fix" => fix(1, by: "cy")
+      else => record("force", work, by: "cy")
+    }
+
+    // The rest of the work is ann's.
+    _ = [change_team(["ann"], ["bob", "cy"]), refit("door", "D1", "D2")]
+    _ = [record("hold"), raise("minor"), fix(6)]
+    kill()
+    start([])
+    for verdict in ["accept", "reject"] {
+      expect outcome(witness("hold", 5, verdict, by: "cy")) == "403 forbidden"
+      expect outcome(review(6, 7, verdict, by: "cy")) == "403 forbidden"
+    }
+
+    expect outcome(hand_over(6, by: "cy")) == "409 stale"
+    expect outcome(hand_over(7, by: "cy")) == "409 blocked"
+    _ = witness("hold", 5)
+    pass_and_accept(["stop", "force"])
+    expect outcome(witness("hold", 5, "reject", by: "cy")) == "403 forbidden"
+    expect outcome(hand_over(12, by: "cy")) == "403 forbidden"
+
+    expect client("cy").get("/lifts/1/history").int_at("entries.size") == 12
+    expect outcome(raise("minor", by: "cy")) == "201"
+    expect outcome(hand_over(13)) == "201"
+    expect outcome(hand_over(14, by: "cy")) == "409 handed_over"
+  })
+}
+
+test "creating a lift, a defect, a change of team and work on another lift bar nobody" {
+  with_server(() => {
+    for _ in 0..2 { add_lift() }
+    _ = [record("hold", id: 2), raise("major", by: "ann"), fix(1, by: "cy")]
+    _ = change_team(["cy"], ["ann"], "cy")
+    expect outcome(review(1, 2, by: "ann")) == "201"
+    for test in ["hold", "stop", "force"] {
+      expect outcome(witness(test, record(test, by: "cy").int_at("seq"), by: "ann")) == "201"
+    }
+
+    expect outcome(hand_over(10, by: "ann")) == "201"
+  })
+}
+
+test "the verdicts that someone gave before they worked on the lift still count" {
+  with_server(() => {
+    add_lift()
+    pass_and_accept(["hold", "stop"])
+    _ = [change_team(["ann", "bob"], ["di"]), record("force", by: "bob")]
+    _ = [change_team(["ann"], ["bob", "di"]), witness("force", 6, by: "di")]
+    expect outcome(hand_over(8, by: "bob")) == "403 forbidden"
+    expect outcome(hand_over(8, by: "di")) == "201"
+  })
+}
