@@ -1,13 +1,7 @@
 # Notes
 
 ## Open questions
-1. May an installer who becomes an inspector judge their own earlier work? The ticket on teams gives
-   each member their new role, but doesn't name rule 4, so that rule stands. The change of team
-   succeeds, and witnessing one's own run gets 403 `forbidden`, whatever the verdict (R22). If that
-   person is the only inspector, the owner has to name another before the run can be witnessed.
-2. Does rule 4 cover the review of one's own fix? It's taken to, since a fix has always needed a
-   second person to close it. So that review is refused in the same way.
-3. Should a `fail` with a stale `revision` count anyway? The ticket makes no exception for it, so it
+1. Should a `fail` with a stale `revision` count anyway? The ticket makes no exception for it, so it
    gets 409 `stale` like any record (R23), and rule 15 is taken to be about runs that were recorded.
    Until the installer sends it again, the earlier pass can still be accepted and handed over.
 
@@ -16,7 +10,8 @@
 2. Replacing a component voids every test that depends on it, however indirectly, and no other.
 3. An inspector's acceptance counts only for the run that they named, and only once that test's
    prerequisites are witnessed.
-4. Nobody witnesses their own work, whether it's a run or a fix, even after a change of role.
+4. Once someone has recorded a run, replaced a component or made a fix on a lift, they never witness,
+   review or hand over on that lift.
 5. Only a lift's members can see it, or learn that it exists, beyond what ids, the cap on lifts and
    timing give away (R2).
 6. The history tells the whole story: each change adds one entry, no entry is ever altered, and a

@@ -3,9 +3,9 @@ import json
 import server/scenarios { Reply, TestClient, as_user }
 import ./main
 
-// In most tests ann and cy install, bob and di inspect, and eve is no member.
+// In most tests ann and cy install, bob and di inspect, and eve and fay are no members.
 pub fn with_server(scene: fn()) {
-  pairs = ["ann", "bob", "cy", "di", "eve"].map(name => "{name}:{token_of(name)}")
+  pairs = ["ann", "bob", "cy", "di", "eve", "fay"].map(name => "{name}:{token_of(name)}")
   scenarios.run(main.main, settings: ["TOKENS={pairs.join(",")}"], scene)
 }
 

@@ -182,14 +182,18 @@ spec fn State.has_accepted_fix(self, id: Int, team: Team, defect: Int, fix: Int)
   }
 }
 
-// Whether the run or the fix that the action judges, if any, was someone else's (R22).
+// Whether the action, if it signs anything off, is by someone who has done no work on the lift
+// (R22).
 pub spec fn State.is_impartial(self, id: Int, by: Str, action: Action) -> Bool {
-  (if action is :witness(witness) { not @is_by(id, witness.record, by) })
-    and if action is :review(review) { not @is_by(id, review.fix, by) }
+  if action is :witness(_) | :review(_) | :handover(_) { not @has_worked(id, by) }
 }
 
-spec fn State.is_by(self, id: Int, seq: Int, name: Str) -> Bool {
-  @history.row((id, seq)) is some(entry) and entry.by == name
+spec fn State.has_worked(self, id: Int, name: Str) -> Bool {
+  any seq: Int {
+    @history.row((id, seq)) is some(entry)
+      and entry.by == name
+      and entry.action is :record(_) | :replacement(_) | :fix(_)
+  }
 }
 
 // P8 and P9, worded from the history and not from the lift's own list of defects. If a lift was

@@ -40,7 +40,7 @@ type Model {
   status: Text = "open",
   revision: Int = 0,
   entries: List<Text> = [],
-  authors: Map<Int, Text> = Map(),  // by seq
+  workers: Set<Text> = Set(),
   is_deleted: Bool = false,
 }
 
@@ -84,7 +84,10 @@ fn Model.outstanding(self) -> List<Int> {
 fn Model.replay(edit self, entry: json.Node) {
   @revision += 1
   @entries.push(entry.json())
-  @authors[@revision] = entry.at("by").text()
+  if entry.at("kind").text() is "record" | "replacement" | "fix" {
+    @workers.add(entry.at("by").text())
+  }
+
   expect entry.at("seq").int() == @revision
 
   var reached = List<Text>()
@@ -203,9 +206,9 @@ fn Model.refusal(self, by: Str, entitled: [Text], by_rule: [(Bool, Str)]) -> Tex
   "409 {try by_rule.first_where(each => each.0)?.1}"
 }
 
-// The last refusal of a verdict on entry `seq`.
-fn Model.own_work(self, by: Str, seq: Int) -> Text? {
-  if @authors[seq] == by { "403 forbidden" } else { none }
+// The last refusal of a witness, a review or a handover.
+fn Model.own_work(self, by: Str) -> Text? {
+  if @workers.has(by) { "403 forbidden" } else { none }
 }
 
 // Checks a reply, and then catches up with the history. If the team has changed, `reader` is a
@@ -257,7 +260,7 @@ fn Model.witness(edit self, by: Str, key: Str, accepts: Bool, aim: Aim = :exact)
     (accepts and @states[key] == "witnessed", "not_witnessable"),
     (seq != latest, "stale"),
     (accepts and @test(key).after.any(each => @states[each] != "witnessed"), "prerequisite"),
-  ]) else @own_work(by, seq)
+  ]) else @own_work(by)
 
   @check(witness(key, seq, if accepts { "accept" } else { "reject" }, by, @id), refusal)
 }
@@ -299,7 +302,7 @@ fn Model.review(edit self, by: Str, seq: Int, accepts: Bool, aim: Aim = :exact) 
     some(defect) => @refusal(by, @inspectors, [
       (defect.state != "fixed", "not_fixed"),
       (defect.fix != named, "stale"),
-    ]) else @own_work(by, named)
+    ]) else @own_work(by)
     none => "404 not_found"
   }
 
@@ -316,7 +319,8 @@ fn Model.hand_over(edit self, by: Str, aim: Aim) {
   refusal = @refusal(by, @inspectors, [
     (revision != @revision, "stale"),
     (not @blocking().is_empty() or not @outstanding().is_empty(), "blocked"),
-  ])
+  ]) else @own_work(by)
+
   @check(hand_over(revision, by, @id), refusal)
 }
 
@@ -419,6 +423,7 @@ type Call =
   | close_all
   | raise_fix_and_refit(is_minor: Bool, Named, Pick)
   | work_and_swap_roles(accepts: Bool)
+  | swap_roles_and_finish
   | raise_fix_and_retest(Named, accepts: Bool?)  // none leaves the fix unreviewed
 
 // If no caller is given, it's someone who has the role.
@@ -479,6 +484,10 @@ fn Model.make(edit self, call: Call, caller: Person? = none) {
       @witness(installer, tests[0], accepts)
       @review(installer, seq, accepts)
     }
+    :swap_roles_and_finish => {
+      @change_team(owner, @inspectors, @installers, inspector)
+      @finish()
+    }
     :raise_fix_and_retest(named, accepts) => {
       seq = @revision + 1
       @make(:raise(false, named), caller)
@@ -489,22 +498,8 @@ fn Model.make(edit self, call: Call, caller: Person? = none) {
   }
 }
 
-// An inspector may have done some of the work, so this has two, and picks one who didn't.
 fn Model.finish(edit self) {
-  @change_team(@owner, ["ann"], ["bob", "di"], "ann")
-  for inspector in [Person.bob, :di] {
-    for seq in @outstanding() {
-      @fix("ann", seq)
-      @review(inspector.name, seq, true)
-    }
-  }
-
-  @make(:pass_all)
-  for key in @states.keys() {
-    @witness(if @authors[@records[key]] == "bob" { "di" } else { "bob" }, key, true)
-  }
-
-  @make(:hand_over(:exact))
+  for call in [Call.close_all, :pass_all, :accept_all, :hand_over(:exact)] { @make(call) }
 }
 
 // Neither list is in alphabetical order, and they share a key.
@@ -602,6 +597,9 @@ test "each lift is always its own history, replayed on its plan" (
     // Whatever came before, each lift can still be finished, and no entry has changed.
     for edit lift in lifts {
       if lift.is_deleted { continue }
+
+      // Anyone else may have done some of the work.
+      lift.change_team(lift.owner, ["ann"], ["fay"], "ann")
       lift.finish()
       expect lift.status == "handed_over"
       expect is_only_page(
