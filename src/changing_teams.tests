@@ -153,7 +153,7 @@ test "the caller is judged first, then the body, then the team, and then the han
   })
 }
 
-test "an installer who becomes an inspector witnesses any run but their own" {
+test "an installer who becomes an inspector witnesses no run, whoever recorded it" {
   with_server(() => {
     add_lift()
     _ = [record("hold", by: "cy"), record("stop", by: "cy"), record("force", "fail", by: "cy")]
@@ -169,11 +169,11 @@ test "an installer who becomes an inspector witnesses any run but their own" {
     expect shown_lift().int_at("revision") == 4
 
     expect outcome(witness("hold", 1)) == "201"
-    expect outcome(witness("force", record("force").int_at("seq"), by: "cy")) == "201"
+    expect outcome(witness("force", record("force").int_at("seq"), by: "cy")) == "403 forbidden"
   })
 }
 
-test "they review any fix but their own, even after a time off the lift" {
+test "they review no fix either, even after a time off the lift" {
   with_server(() => {
     add_lift()
     _ = [raise("major", by: "cy"), fix(1, by: "cy")]
@@ -185,6 +185,6 @@ test "they review any fix but their own, even after a time off the lift" {
     expect has_fields(shown_lift(), `{"revision":4,"defects":[1]}`)
     _ = [review(1, 2, "reject"), fix(1)]
     expect outcome(review(1, 2, by: "cy")) == "409 stale"
-    expect outcome(review(1, 6, by: "cy")) == "201"
+    expect outcome(review(1, 6, by: "cy")) == "403 forbidden"
   })
 }

@@ -38,6 +38,10 @@ pub type Action =
   | review(Review)
   | team(Team)
 
+// Whoever has done any work on a lift can't sign off any of it (R22).
+pub fn Action.is_work(self) -> Bool { self is :record(_) | :replacement(_) | :fix(_) }
+pub fn Action.is_sign_off(self) -> Bool { self is :witness(_) | :review(_) | :handover(_) }
+
 // As much of an action as its path gives, which is enough to say who may take it.
 pub type Target =
   | record(Key)

@@ -74,7 +74,7 @@ pub State is saved_state.Stored {
       not before.is_own_work(id, entry.by, entry.action)
     })
 
-    kept_impartial = tx.keeps_rule("nobody witnesses or reviews their own work", is_impartial)
+    kept_impartial = tx.keeps_rule("nobody signs off a lift that they worked on", is_impartial)
     proved require kept_impartial
 
     is_by_owner = lifts.all_changes(before.lifts, (_, old_lift, new_lift) => {

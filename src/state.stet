@@ -136,18 +136,31 @@ pub fn State.delete_lift(edit self, caller: Str, id: Int) {
   @lifts.remove(id)
 }
 
-// Whether the action gives a verdict on a run or a fix of the caller's own (R22). Only the history
-// knows who made those.
+// Whether the caller would be signing off a lift that they've worked on (R22).
 fn State.is_own_work(self, id: Int, by: Str, action: Action) -> Bool {
   claim result == not @is_impartial(id, by, action)
 
-  seq = match action {
-    :witness(witness) => witness.record
-    :review(review) => review.fix
-    else => return false
+  action.is_sign_off() and @workers_in_history(id).has(by)
+}
+
+// Everyone with a record, a replacement or a fix on the lift.
+fn State.workers_in_history(self, id: Int) -> List<Text> {
+  claim every name: Text { result.has(name) == @has_worked(id, name) }
+
+  // A history can be large, so only one entry is held at a time.
+  keys = @history.all().under(id).keys()
+  var names = List<Text>()
+  for done, (_, seq) in keys {
+    invariant every name in names { @has_worked(id, name) }
+    invariant every key in keys[..done] {
+      if @history.row(key) is some(seen) and seen.action.is_work() { names.has(seen.by) }
+    }
+
+    entry = @history.get((id, seq)) else panic("the walk found this entry")
+    if entry.action.is_work() { names.push_unique(entry.by) }
   }
 
-  @history.get((id, seq)) is some(work) and work.by == by
+  names
 }
 
 pub type Appended = added(Int, Entry) | refused(Refusal)

@@ -147,7 +147,22 @@ test "nobody witnesses their own work" {
   expect broken_rule(before, "ann", state => {
     state.act_silently(acceptance)
     state.history.insert((1, 4), entry_of("ann", acceptance))
-  }) == "nobody witnesses or reviews their own work"
+  }) == "nobody signs off a lift that they worked on"
+}
+
+test "nobody hands over a lift that they worked on" {
+  var before = state_with_an_entry()
+  before.act("cy", new_brake("B2"))
+  before.act("ann", passed_run)
+  before.act("bob", :witness(Witness { test: "hold", record: 3, verdict: :accept }))
+  before.act("ann", :team(team_of("ann", ["ann"], ["bob", "cy"])))
+
+  handover: Action = :handover(Handover { revision: 5 })
+  expect broken_rule(before, "bob", state => state.act("bob", handover)) is none
+  expect broken_rule(before, "cy", state => {
+    state.act("bob", handover)
+    state.history.put((1, 6), entry_of("cy", handover))
+  }) == "nobody signs off a lift that they worked on"
 }
 
 test "a lift is only deleted by its owner, and never once it has a history" {
