@@ -5,7 +5,11 @@ part of state
 pub proof fn empty_store_is_valid() { claim State {}.is_valid() }
 
 pub spec fn State.is_valid(self) -> Bool {
-  @is_numbered() and @is_borne_out() and @are_defects_borne_out() and @are_teams_borne_out()
+  @is_numbered()
+    and @is_borne_out()
+    and @are_defects_borne_out()
+    and @are_teams_borne_out()
+    and @are_workers_borne_out()
 }
 
 // Whether no lift has an id that's yet to be given out, and the history has just each lift's
@@ -194,6 +198,22 @@ spec fn State.has_worked(self, id: Int, name: Str) -> Bool {
       and entry.by == name
       and entry.action is :record(_) | :replacement(_) | :fix(_)
   }
+}
+
+spec fn State.are_workers(self, id: Int, names: [Text]) -> Bool {
+  every name: Text { names.has(name) == @has_worked(id, name) }
+}
+
+// Whether each saved list of workers agrees with its lift's history.
+pub spec fn State.are_workers_borne_out(self) -> Bool {
+  every id: Int {
+    if @workers.row(id) is some(names) { @are_workers(id, names) }
+  }
+}
+
+// An older build saved no such lists, so P13 holds on its data too, whatever else is there.
+pub proof fn older_data_is_borne_out(state: State) {
+  claim State { ..state, workers: State {}.workers }.are_workers_borne_out()
 }
 
 // P8 and P9, worded from the history and not from the lift's own list of defects. If a lift was

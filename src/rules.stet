@@ -5,7 +5,7 @@ pub State is saved_state.Stored {
   // This runs after every change, whichever route made it. If a rule is broken, nothing is saved.
   // A `proved require` has the prover show that no route can break that rule.
   fn rules(before: State, after: State, edit tx: Tx) {
-    State { lifts, history, last_id } = after
+    State { lifts, history, workers: _, last_id } = after
 
     has_new_ids = before.last_id <= last_id
       and lifts.all_changes(before.lifts, (id, old_lift, _) => {
@@ -74,8 +74,7 @@ pub State is saved_state.Stored {
       not before.is_own_work(id, entry.by, entry.action)
     })
 
-    kept_impartial = tx.keeps_rule("nobody signs off a lift that they worked on", is_impartial)
-    proved require kept_impartial
+    tx.guard_rule("nobody signs off a lift that they worked on", is_impartial)
 
     is_by_owner = lifts.all_changes(before.lifts, (_, old_lift, new_lift) => {
       (some(was), none) = (old_lift, new_lift) else return true
@@ -101,6 +100,8 @@ pub State is saved_state.Stored {
 
     // These are about rows that the change didn't touch, too. Only a test skips the proofs.
     if not tx.skips_proof {
+      proved require if before.are_workers_borne_out() { is_impartial }
+      proved require if before.are_workers_borne_out() { after.are_workers_borne_out() }
       proved require if before.is_valid() { keeps_history }
       proved require if before.is_valid() { after.is_valid() }
       proved require if before.is_valid() { after.still_heeds(before) }

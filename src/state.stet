@@ -17,6 +17,7 @@ import ./voiding
 pub type State {
   lifts: store.Table<Int, Lift, store.OnDisk, LiftIndexes> = store.Table(),  // by id
   history: store.Table<(Int, Int), Entry, store.OnDisk> = store.Table(),     // by lift and seq
+  workers: store.Table<Int, List<Text>, store.OnDisk> = store.Table(),       // by lift
   last_id: Int = 0,
 }
 
@@ -108,6 +109,7 @@ pub fn State.add_lift(edit self, take lift: Lift, caps: Caps = Caps {}) -> Int {
       and @lifts.row(result) == some(old lift)
       and @lifts.differs_only_at(old @lifts, result)
       and identical(@history, old @history)
+      and identical(@workers, old @workers)
   }
 
   if @is_at_cap(lift.team.owner, caps) or @lifts.size() >= caps.in_all {
@@ -138,14 +140,21 @@ pub fn State.delete_lift(edit self, caller: Str, id: Int) {
 
 // Whether the caller would be signing off a lift that they've worked on (R22).
 fn State.is_own_work(self, id: Int, by: Str, action: Action) -> Bool {
-  claim result == not @is_impartial(id, by, action)
+  claim if @are_workers_borne_out() { result == not @is_impartial(id, by, action) }
 
-  action.is_sign_off() and @workers_in_history(id).has(by)
+  action.is_sign_off() and @workers_on(id).has(by)
 }
 
-// Everyone with a record, a replacement or a fix on the lift.
+// Everyone with a record, a replacement or a fix on the lift. Each new entry saves that list, so
+// only a lift that this build has yet to change needs its history read.
+fn State.workers_on(self, id: Int) -> List<Text> {
+  claim if @are_workers_borne_out() { @are_workers(id, result) }
+
+  @workers.get(id) else @workers_in_history(id)
+}
+
 fn State.workers_in_history(self, id: Int) -> List<Text> {
-  claim every name: Text { result.has(name) == @has_worked(id, name) }
+  claim @are_workers(id, result)
 
   // A history can be large, so only one entry is held at a time.
   keys = @history.all().under(id).keys()
@@ -179,15 +188,19 @@ pub fn State.append(
   // It adds an entry whenever the rules allow the action, and otherwise changes nothing. A proof
   // can't count an index on disk, so it's only tested when a new owner is at the cap.
   claim succeeds == (old self).is_member(by, id)
-  claim if (old @lifts).row(id) is some(was)
-      and was.allows(by, action)
-      and was.is_at(revision)
-      and (old self).is_impartial(id, by, action) {
-    succeeds
-      and (result is :added(_, _)
-        or (result is :refused(:limit) and action is :team(team) and team.owner != was.team.owner))
-  } else {
-    fails or result is :refused(_)
+  claim if (old self).are_workers_borne_out() {
+    if (old @lifts).row(id) is some(was)
+        and was.allows(by, action)
+        and was.is_at(revision)
+        and (old self).is_impartial(id, by, action) {
+      succeeds
+        and (result is :added(_, _)
+          or (result is :refused(:limit)
+            and action is :team(team)
+            and team.owner != was.team.owner))
+    } else {
+      fails or result is :refused(_)
+    }
   }
 
   claim if fails or result is :refused(_) { identical(self, old self) }
@@ -206,13 +219,15 @@ pub fn State.append(
       and seq == saved.revision
   }
 
-  // Nothing else changes.
+  // Nothing else changes, but who has worked on this lift.
+  claim @workers.differs_only_at(old @workers, id)
   claim @lifts.differs_only_at(old @lifts, id) and @last_id == old @last_id
   claim if succeeds and result is :added(seq, _) {
     @history.differs_only_at(old @history, (id, seq))
   }
 
   // `State.rules` asks these of every change, and the lemmas below show them for this one.
+  claim if (old self).are_workers_borne_out() { @are_workers_borne_out() }
   claim if (old self).is_valid() { @is_valid() }
   claim if (old self).is_valid() { @still_heeds(old self) }
 
@@ -225,7 +240,11 @@ pub fn State.append(
     :done(_) if @is_own_work(id, by, action) => :refused(:forbidden)
     :done(voided) => {
       (seq, entry) = (lift.revision, Entry { by, at, note, action, voided })
+      var workers = @workers_on(id)
+      if action.is_work() { workers.push_unique(by) }
+
       spec saved_lift = lift
+      @workers.put(id, workers)
       @lifts.put(id, lift)
       @history.insert((id, seq), entry)
       prove if (old self).is_valid() { @is_valid() } by {

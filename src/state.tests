@@ -165,6 +165,22 @@ test "nobody hands over a lift that they worked on" {
   }) == "nobody signs off a lift that they worked on"
 }
 
+test "work that an older build saved, with no list of workers, still bars its author" {
+  var state = state_with_an_entry()
+  state.act("cy", new_brake("B2"))
+  state.act("ann", passed_run)
+  state.act("ann", :team(team_of("ann", ["ann"], ["bob", "cy"])))
+  state.workers.remove(1)
+
+  acceptance: Action = :witness(Witness { test: "hold", record: 3, verdict: :accept })
+  expect state.append(1, "cy", Moment.epoch(), "", acceptance) is :refused(:forbidden)
+  state.act("bob", acceptance)
+  expect state.workers.get(1) is some(names) and names == ["ann", "cy"]
+
+  handover: Action = :handover(Handover { revision: 5 })
+  expect state.append(1, "cy", Moment.epoch(), "", handover) is :refused(:forbidden)
+}
+
 test "a lift is only deleted by its owner, and never once it has a history" {
   var before = state_with_an_entry()
   _ = before.add_lift(new_lift())
