@@ -33,6 +33,12 @@ test "the ticket's example: the owner swaps roles with the inspector, and passes
       \{"owner":"bob","installers":["bob"],"inspectors":["ann"],"revision":2,
       "states":\{"hold":"passed"},"records":\{"hold":2}}
       """)
+
+    slipped = `{"result":"fail","note":"Slipped on the second run","revision":2}`
+    expect has_fields(
+      client("bob").post("/lifts/1/tests/hold/records", slipped),
+      `{"seq":3,"kind":"record","by":"bob","test":"hold","result":"fail","voided":[]}`,
+    )
     expect change_team(["ann", "bob"], ["cy"], by: "bob").text_at("owner") == "bob"
   })
 }

@@ -29,6 +29,7 @@ with Service(["ann", "bob"]) as service:
         ("ann", "/lifts/1/team", {"installers": ["ann"], "inspectors": ["bob"]}, "limit"),
         # A rule's own word outranks the cap.
         ("bob", "/lifts/1/handover", {"revision": 4999}, "stale"),
+        ("ann", records, failed_run | {"revision": 4999}, "stale"),
         ("ann", records, {"result": "pass"}, "already_passed"),
     ]:
         assert service.expect(409, name, "POST", path, body) == {"error": word}

@@ -62,6 +62,12 @@ with Service(installers + inspectors) as service:
     verdict = {"fix": 2, "verdict": "reject", "note": note}
     assert service.expect(201, inspector, "POST", "/lifts/2/defects/1/review", verdict)["voided"] == tests
 
+    # On a third, the first test fails after they've all been witnessed.
+    pass_and_accept_all(service, 3)
+    failure = {"result": "fail", "note": note, "revision": 400}
+    entry = service.expect(201, owner, "POST", f"/lifts/3/tests/{tests[0]}/records", failure)
+    assert entry["voided"] == tests[1:]
+
     # All 40 members change role.
     team = {"owner": inspector, "installers": inspectors, "inspectors": installers}
     entry = service.expect(201, owner, "POST", "/lifts/2/team", team | {"note": note})
