@@ -4,7 +4,8 @@ An HTTP service where installers record a new lift's commissioning tests, and in
 them. Replacing a component voids every test that depends on it, and the lift can't be handed over
 until those are repeated and witnessed again. Any member can raise a defect, and a major one voids the
 tests that it covers and holds up the handover until an inspector accepts its fix. The lift's owner
-can change its team, and the work that's been done still counts.
+can change its team, and the work that's been done still counts, but nobody who has worked on a lift
+can sign any of it off.
 [SPEC.md](SPEC.md) has the API, and [NOTES.md](NOTES.md) what was decided where that is silent.
 
 ## Running it
@@ -43,8 +44,9 @@ one `content-type: application/json`. A POST that has no content type, or a form
 gets 401 even with a good token, and so does any call with an `upgrade` header. The token goes in
 `authorization`, since one in a cookie signs nobody in.
 
-Data from an earlier build opens as it is. A build that had no defects, or no changes of team, won't
-open it again once it has one, so take a backup if you may need to go back.
+Data from an earlier build opens as it is. Its replacements reopen no defects, but its records,
+replacements and fixes do bar their authors from signing off. An earlier build won't open the data
+again once this one has added an entry, so take a backup if you may need to go back.
 
 ## What's proved
 
@@ -66,9 +68,13 @@ review, change of team or handover. R and P numbers are SPEC.md's rules and prom
 - A handover is allowed exactly when the lift is open and has under 5,000 entries, an inspector names
   its current revision, every test is witnessed and every major defect is closed (P3,
   `handover_decision`).
-- A lift takes an action exactly when the roles, R7 to R13, R15 to R20 and the cap on entries allow.
-  That raises its revision by one, and a refusal changes nothing (P4, `Lift.step`). Saving the action
-  can still be refused, as the next section says.
+- A lift takes an action exactly when the roles, R7 to R13, R15 to R20 and the cap on entries allow,
+  and the call gave the current revision or none (R23). That raises its revision by one, and a refusal
+  changes nothing (P4, `Lift.step`). Saving the action, even a handover, can still be refused, as the
+  next section says.
+- When an installer reports that a test failed, or an inspector rejects its latest run, the lift is
+  never left ready for a handover. That leaves out a `fail` with a stale revision, and a rejection by
+  someone who has worked on the lift. Both are refused, and the earlier pass stands.
 - An action leaves the status, the team, each serial, each defect, each test's state and each latest
   record as the rules give them, and changes nothing else but the revision. It reports just the tests
   that became void, in plan order. No action changes a lift that was handed over.
@@ -82,11 +88,12 @@ review, change of team or handover. R and P numbers are SPEC.md's rules and prom
 
 ### The stored data
 
-An action is saved only if the rules allow it and it's no verdict on the caller's own run or fix.
-Such an action is always saved, except that passing a lift to another owner may get `limit`. That this
-happens just at the cap is only tested. Saving adds the entry that was asked for, changes the lift to
-match and touches nothing else (`State.append`). A deletion succeeds exactly when R14 allows. A
-refused action, creation or deletion changes nothing.
+An action is saved only if the rules allow it, and it's no witness, review or handover by someone who
+has worked on the lift. Such an action is always saved, except that passing a lift to another owner
+may get `limit`. That this happens just at the cap is only tested. Saving adds the entry that was
+asked for, changes the lift to match and touches nothing else but that lift's list of who has worked
+on it (`State.append`). That list always agrees with the history, even on data from an earlier build.
+A deletion succeeds exactly when R14 allows. A refused action, creation or deletion changes nothing.
 
 No route can break the following rules. The store also checks them before it saves each change.
 
@@ -94,8 +101,8 @@ No route can break the following rules. The store also checks them before it sav
   allowed to make, in the role that they had then. No entry is added without its change.
 - Only a lift's current owner changes its team, and the same change adds an entry with the new team
   (P10).
-- Nobody witnesses a run that they recorded, or reviews a fix that they made (P13). This doesn't stop a
-  former installer from witnessing someone else's run on a part that they fitted.
+- Once someone has a record, a replacement or a fix in a lift's history, they never witness, review or
+  hand over on that lift (P13).
 - An entry has the real caller and time, and is never changed or removed.
 - A lift that was handed over is never changed or deleted.
 - A new lift is untouched, is owned by its caller and has an id that was never used. Only its owner
@@ -106,6 +113,11 @@ These hold after any sequence of calls on data that this build began:
 - A handed-over lift has every test witnessed. For each witnessed test, the history has a record of
   a pass, an acceptance of that very run by someone else, and no replacement since that run of a
   component that the test depends on.
+- For each failed or rejected run in a handed-over lift's history, that test and every test that has
+  it as a prerequisite, through any chain, was witnessed on a later run that passed (P14,
+  `no_failure_is_handed_over`).
+- Nobody can accept a fix if, since it was made, a component was replaced that its defect names, or
+  that its defect's test depends on (P15, `no_undone_fix_is_accepted`).
 - For each major defect in a handed-over lift's history, someone other than its fixer accepted
   its latest fix, and each test that it covers was witnessed on a passing run recorded after that fix
   (P8, P9, `no_major_defect_is_handed_over`).
@@ -127,8 +139,9 @@ they get one fixed `not_found` and nothing changes, whether or not it exists
 - They begin after a request is read, and don't say that a reply's JSON is right.
 - They know a caller only by name, so "someone else" means another name. Which name a token signs
   in, and that the known names are those in TOKENS, are only tested.
-- On data from an earlier build, the four rules about any sequence of calls hold only if that data
-  already met them. Nothing checks this when the data is opened.
+- On data from an earlier build, the six rules about any sequence of calls hold only if that data
+  already met them. Nothing checks this when the data is opened. The exception is P15, which just
+  leaves out the replacements that an earlier build saved, provided that the data met the other five.
 - The proof about outsiders covers the functions in src/replies.stet that take a lift's id. It trusts
   each handler to pass the real caller, and to call them before judging a body. It leaves out
   `GET /lifts`, replies about the caller's own lifts, and timing. A new lift's id does tell how many
@@ -137,8 +150,9 @@ they get one fixed `not_found` and nothing changes, whether or not it exists
 ## What's only tested
 
 - Reading requests and writing replies, and which word a member's refusal gets. That includes that
-  names, serials and notes come back exactly as they were sent, and that a new team's owner defaults
-  to the current one.
+  names, serials and notes come back exactly as they were sent, that a new team's owner defaults to
+  the current one, that a body's `revision` is the one that's judged, and that an unknown field is
+  refused in a plan's test or a new defect and ignored elsewhere.
 - That the service starts only if every token has the right form, and that a refusal leaves DATA
   alone and quotes nothing from TOKENS.
 - That a call needs a known bearer token, and that on every route a host name, a cookie or an origin
@@ -152,8 +166,8 @@ they get one fixed `not_found` and nothing changes, whether or not it exists
   against a separate model.
 - That changes survive kills, power losses and disk faults whole (P6), and that simultaneous calls
   act one at a time (P7), in simulation.
-- The largest plan, a full history, 4,997 defects and 50,000 lifts, on the built program, by the
-  scripts in test/.
+- The largest plan, a full history, 4,997 defects, a replacement after 2,499 fixes, and 50,000 lifts,
+  on the built program, by the scripts in test/.
 
 ## Where things are
 
