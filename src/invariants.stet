@@ -276,8 +276,6 @@ pub proof fn no_undone_fix_is_accepted(state: State, id: Int, seq: Int, by: Str,
       and defects.concerns(lift.plan, report, replacement.component) {
     not lift.allows(by, :review(review))
   }
-
-  if state.lifts.row(id) is some(saved) { seqs_ascend(saved) }
 }
 
 // Whether each lift whose team has changed has the team of its latest change.

@@ -6,7 +6,7 @@ import server/saved_state { Tx }
 import server/store
 import ./defects { Defect }
 import ./entries { Action, Entry, Note, Number, Review }
-import ./lift { Lift, seqs_ascend }
+import ./lift { Lift }
 import ./plan { Key, Plan }
 import ./refusals { Refusal }
 import ./team { Team }

@@ -48,7 +48,6 @@ pub proof fn dependence_chains(plan: Plan, at: Int, other: Int, cause: Cause) {
   decreases at
 
   depends_by_one_step(plan, at, :faulty(plan.tests[other].key))
-  depends_by_one_step(plan, at, cause)
   prove every earlier in plan.tests[at].after {
     if depends(plan, earlier, :faulty(plan.tests[other].key)) and depends(plan, other, cause) {
       depends(plan, earlier, cause)
