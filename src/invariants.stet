@@ -211,8 +211,9 @@ pub spec fn State.are_workers_borne_out(self) -> Bool {
   }
 }
 
-// An older build saved no such lists, so P13 holds on its data too, whatever else is there.
-pub proof fn older_data_is_borne_out(state: State) {
+// Data from before the `workers` table has no such lists, so P13 holds on it too, whatever else is
+// there.
+pub proof fn data_without_workers_is_borne_out(state: State) {
   claim State { ..state, workers: State {}.workers }.are_workers_borne_out()
 }
 
@@ -242,8 +243,8 @@ pub proof fn no_major_defect_is_handed_over(state: State, id: Int, seq: Int) {
 }
 
 // Whether entry `seq`, if it's a replacement, has left no earlier fix that it may have undone up
-// for review. That may be false of one that an older build saved, so it's no part of `is_valid`.
-// `State.rules` proves that it's true of each new entry, and stays true.
+// for review. That may be false of one that was saved before R15 reopened defects, so it's no part
+// of `is_valid`. `State.rules` proves that it's true of each new entry, and stays true.
 pub spec fn State.is_heeded(self, id: Int, seq: Int) -> Bool {
   if @lifts.row(id) is some(lift)
       and @history.row((id, seq)) is some(entry)

@@ -71,7 +71,7 @@ pub State is saved_state.Stored {
 
     is_impartial = history.all_changes(before.history, ((id, _), _, new_entry) => {
       entry = new_entry else return true
-      not before.is_own_work(id, entry.by, entry.action)
+      not before.is_barred(id, entry.by, entry.action)
     })
 
     tx.guard_rule("nobody signs off a lift that they worked on", is_impartial)

@@ -139,14 +139,14 @@ pub fn State.delete_lift(edit self, caller: Str, id: Int) {
 }
 
 // Whether the caller would be signing off a lift that they've worked on (R22).
-fn State.is_own_work(self, id: Int, by: Str, action: Action) -> Bool {
+fn State.is_barred(self, id: Int, by: Str, action: Action) -> Bool {
   claim if @are_workers_borne_out() { result == not @is_impartial(id, by, action) }
 
   action.is_sign_off() and @workers_on(id).has(by)
 }
 
-// Everyone with a record, a replacement or a fix on the lift. Each new entry saves that list, so
-// only a lift that this build has yet to change needs its history read.
+// Everyone with a record, a replacement or a fix on the lift. Each new entry saves that list, so a
+// lift lacks one only if it has no entries, or they all date from before the `workers` table.
 fn State.workers_on(self, id: Int) -> List<Text> {
   claim if @are_workers_borne_out() { @are_workers(id, result) }
 
@@ -189,74 +189,92 @@ pub fn State.append(
   // can't count an index on disk, so it's only tested when a new owner is at the cap.
   claim succeeds == (old self).is_member(by, id)
   claim if (old self).are_workers_borne_out() {
-    if (old @lifts).row(id) is some(was)
-        and was.allows(by, action)
-        and was.is_at(revision)
-        and (old self).is_impartial(id, by, action) {
+    if (old self).allows(id, by, action, revision) {
       succeeds
         and (result is :added(_, _)
-          or (result is :refused(:limit)
-            and action is :team(team)
-            and team.owner != was.team.owner))
+          or (result is :refused(:limit) and (old self).changes_owner(id, action)))
     } else {
       fails or result is :refused(_)
     }
   }
 
   claim if fails or result is :refused(_) { identical(self, old self) }
-
-  // The entry is the one that was asked for, and the saved lift is what it makes of the old one.
   claim if succeeds and result is :added(seq, entry) {
     entry.by == by
       and entry.at == at
       and entry.note == note
       and entry.action == action
-      and (old @history).row((id, seq)) is none
-      and @history.row((id, seq)) == some(entry)
-      and (old @lifts).row(id) is some(was)
-      and @lifts.row(id) is some(saved)
-      and saved.follows(was, action, entry.voided)
-      and seq == saved.revision
+      and @follows(old self, id, seq, entry)
   }
 
-  // Nothing else changes, but who has worked on this lift.
-  claim @workers.differs_only_at(old @workers, id)
-  claim @lifts.differs_only_at(old @lifts, id) and @last_id == old @last_id
-  claim if succeeds and result is :added(seq, _) {
-    @history.differs_only_at(old @history, (id, seq))
-  }
-
-  // `State.rules` asks these of every change, and the lemmas below show them for this one.
+  // `State.rules` asks these of every change.
   claim if (old self).are_workers_borne_out() { @are_workers_borne_out() }
-  claim if (old self).is_valid() { @is_valid() }
-  claim if (old self).is_valid() { @still_heeds(old self) }
+  claim if (old self).is_valid() { @is_valid() and @still_heeds(old self) }
 
   var lift = @lift_for(by, id)
   spec was = lift
-  match lift.step(by, action, revision) {
-    :refused(refusal) => :refused(refusal)
-    :done(_) if action is :team(team) and team.owner != by and @is_at_cap(team.owner, caps) =>
-      :refused(:limit)
-    :done(_) if @is_own_work(id, by, action) => :refused(:forbidden)
-    :done(voided) => {
-      (seq, entry) = (lift.revision, Entry { by, at, note, action, voided })
-      var workers = @workers_on(id)
-      if action.is_work() { workers.push_unique(by) }
-
-      spec saved_lift = lift
-      @workers.put(id, workers)
-      @lifts.put(id, lift)
-      @history.insert((id, seq), entry)
-      prove if (old self).is_valid() { @is_valid() } by {
-        tests_stay_borne_out(old self, self, id, was, saved_lift, entry)
-        defects_stay_borne_out(old self, self, id, was, saved_lift, entry)
-      }
-
-      prove if (old self).is_valid() { @still_heeds(old self) } by {
-        replacements_stay_heeded(old self, self, id, was, saved_lift, entry)
-      }
-
-      :added(seq, entry)
-    }
+  owner = lift.team.owner
+  voided = match lift.step(by, action, revision) {
+    :done(keys) => keys
+    :refused(refusal) => return :refused(refusal)
   }
+
+  // `lift` is only a copy of the saved one, so it isn't too late to refuse.
+  if @late_refusal(id, owner, by, action, caps) is some(refusal) { return :refused(refusal) }
+
+  (seq, entry) = (lift.revision, Entry { by, at, note, action, voided })
+  spec saved = lift
+  @save(id, lift, entry)
+  proof entry_keeps_valid(old self, self, id, was, saved, entry)
+  :added(seq, entry)
+}
+
+// The refusals that a lift can't judge from its own fields. They're the last two in SPEC.md's table
+// of failures, so ask only about an action that `Lift.step` has taken. `owner` is who owned the
+// lift before that.
+fn State.late_refusal(self, id: Int, owner: Str, by: Str, action: Action, caps: Caps) -> Refusal? {
+  if action is :team(team) and team.owner != owner and @is_at_cap(team.owner, caps) {
+    return :limit
+  }
+
+  if @is_barred(id, by, action) { return :forbidden }
+  none
+}
+
+// Saves the lift as the entry left it, the entry itself, and who has now worked on the lift.
+fn State.save(edit self, id: Int, take lift: Lift, entry: Entry) {
+  var workers = @workers_on(id)
+  if entry.action.is_work() { workers.push_unique(entry.by) }
+
+  @workers.put(id, workers)
+  @history.insert((id, lift.revision), entry)
+  @lifts.put(id, lift)
+}
+
+// Whether the rules allow the action, leaving aside the cap on a new owner's lifts.
+pub spec fn State.allows(self, id: Int, by: Str, action: Action, revision: Number?) -> Bool {
+  @lifts.row(id) is some(lift)
+    and lift.allows(by, action)
+    and lift.is_at(revision)
+    and @is_impartial(id, by, action)
+}
+
+// Whether the action would pass the lift to someone who doesn't own it now.
+pub spec fn State.changes_owner(self, id: Int, action: Action) -> Bool {
+  @lifts.row(id) is some(lift) and action is :team(team) and team.owner != lift.team.owner
+}
+
+// Whether this is `before` with one new entry, and with the lift that the entry makes of the old
+// one. Nothing else has changed, but who has worked on that lift.
+pub spec fn State.follows(self, before: State, id: Int, seq: Int, entry: Entry) -> Bool {
+  before.lifts.row(id) is some(was)
+    and @lifts.row(id) is some(lift)
+    and lift.follows(was, entry.action, entry.voided)
+    and seq == lift.revision
+    and before.history.row((id, seq)) is none
+    and @history.row((id, seq)) == some(entry)
+    and @lifts.differs_only_at(before.lifts, id)
+    and @history.differs_only_at(before.history, (id, seq))
+    and @workers.differs_only_at(before.workers, id)
+    and @last_id == before.last_id
 }

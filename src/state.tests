@@ -165,7 +165,7 @@ test "nobody hands over a lift that they worked on" {
   }) == "nobody signs off a lift that they worked on"
 }
 
-test "work that an older build saved, with no list of workers, still bars its author" {
+test "work that was saved with no list of workers still bars its author" {
   var state = state_with_an_entry()
   state.act("cy", new_brake("B2"))
   state.act("ann", passed_run)

@@ -5,13 +5,31 @@ part of state
 spec fn appends(before: State, after: State, id: Int, was: Lift, lift: Lift, entry: Entry) -> Bool {
   before.lifts.row(id) == some(was)
     and after.lifts.row(id) == some(lift)
-    and after.lifts.differs_only_at(before.lifts, id)
-    and before.history.row((id, lift.revision)) is none
-    and after.history.row((id, lift.revision)) == some(entry)
-    and after.history.differs_only_at(before.history, (id, lift.revision))
+    and after.follows(before, id, lift.revision, entry)
     and was.allows(entry.by, entry.action)
     and before.is_impartial(id, entry.by, entry.action)
-    and lift.follows(was, entry.action, entry.voided)
+}
+
+// What `State.append` needs of the lemmas below. Ids, teams and workers need none.
+proof fn entry_keeps_valid(
+  before: State,
+  after: State,
+  id: Int,
+  was: Lift,
+  lift: Lift,
+  entry: Entry,
+) {
+  require if before.is_valid() {
+    appends(before, after, id, was, lift, entry) and lift.is_retested()
+  }
+
+  claim if before.is_valid() {
+    after.is_borne_out() and after.are_defects_borne_out() and after.still_heeds(before)
+  } by {
+    tests_stay_borne_out(before, after, id, was, lift, entry)
+    defects_stay_borne_out(before, after, id, was, lift, entry)
+    replacements_stay_heeded(before, after, id, was, lift, entry)
+  }
 }
 
 // An acceptance that's in the history stays there, whatever is added.
