@@ -104,7 +104,7 @@ pub State is saved_state.Stored {
       proved require if before.are_workers_borne_out() { after.are_workers_borne_out() }
       proved require if before.is_valid() { keeps_history }
       proved require if before.is_valid() { after.is_valid() }
-      proved require if before.is_valid() { after.still_heeds(before) }
+      proved require if before.is_valid() { after.revives_no_undone_fix(before) }
     }
   }
 }

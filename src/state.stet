@@ -1,5 +1,7 @@
 // The stored data, and the ways to find and change it.
-part invariants, rules, proofs/appending
+part rules, invariants, proofs/appending
+part invariants/tests, invariants/defects, invariants/replacements
+part invariants/teams, invariants/workers
 
 import error
 import server/saved_state { Tx }
@@ -209,7 +211,7 @@ pub fn State.append(
 
   // `State.rules` asks these of every change.
   claim if (old self).are_workers_borne_out() { @are_workers_borne_out() }
-  claim if (old self).is_valid() { @is_valid() and @still_heeds(old self) }
+  claim if (old self).is_valid() { @is_valid() and @revives_no_undone_fix(old self) }
 
   var lift = @lift_for(by, id)
   spec was = lift

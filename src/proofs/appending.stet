@@ -24,11 +24,13 @@ proof fn entry_keeps_valid(
   }
 
   claim if before.is_valid() {
-    after.is_borne_out() and after.are_defects_borne_out() and after.still_heeds(before)
+    after.are_tests_borne_out()
+      and after.are_defects_borne_out()
+      and after.revives_no_undone_fix(before)
   } by {
     tests_stay_borne_out(before, after, id, was, lift, entry)
     defects_stay_borne_out(before, after, id, was, lift, entry)
-    replacements_stay_heeded(before, after, id, was, lift, entry)
+    undone_fixes_stay_out_of_review(before, after, id, was, lift, entry)
   }
 }
 
@@ -58,8 +60,8 @@ proof fn tests_stay_borne_out(
   entry: Entry,
 ) {
   require appends(before, after, id, was, lift, entry)
-  require before.is_numbered() and before.is_borne_out()
-  claim after.is_borne_out()
+  require before.is_numbered() and before.are_tests_borne_out()
+  claim after.are_tests_borne_out()
 
   acceptances_last(before, after)
   prove every test: Key, run: Int {
@@ -97,18 +99,18 @@ proof fn defects_stay_borne_out(
   }
 
   prove after.has_no_lost_defect(id, lift)
-  prove every i in 0..was.defects.size { after.bears_out(id, lift.team, lift.defects[i]) }
-  prove every defect in lift.defects { after.bears_out(id, lift.team, defect) }
+  prove every i in 0..was.defects.size { after.is_defect_borne_out(id, lift.team, lift.defects[i]) }
+  prove every defect in lift.defects { after.is_defect_borne_out(id, lift.team, defect) }
   prove if lift.status == :handed_over { lift.is_every_major_closed() }
   prove every other: Int {
     if other != id and after.lifts.row(other) is some(kept) {
       after.has_no_lost_defect(other, kept)
-        and every defect in kept.defects { after.bears_out(other, kept.team, defect) }
+        and every defect in kept.defects { after.is_defect_borne_out(other, kept.team, defect) }
     }
   }
 }
 
-proof fn replacements_stay_heeded(
+proof fn undone_fixes_stay_out_of_review(
   before: State,
   after: State,
   id: Int,
@@ -117,5 +119,5 @@ proof fn replacements_stay_heeded(
   entry: Entry,
 ) {
   require appends(before, after, id, was, lift, entry) and before.is_numbered()
-  claim after.still_heeds(before)
+  claim after.revives_no_undone_fix(before)
 }
