@@ -30,6 +30,15 @@ pub fn has_fields(reply: Reply, expected: Str) -> Bool {
   wanted.root().entries().list().all(field => actual.at(field.name).equals(field.value))
 }
 
+pub fn expect_reply(reply: Reply, status: Int, fields: Str) {
+  expect reply.status() == status and has_fields(reply, fields)
+}
+
+// JSON that's refused as a seq or a revision. Some of it could be mistaken for `right`.
+pub fn malformed_numbers(right: Int) -> List<Text> {
+  ["-1", "1000000001", "9".repeat(30), "{right}.0", "{right}e0", "\"{right}\"", "null"]
+}
+
 // The plan of SPEC.md's first example.
 pub const usual_plan = """
   \{"name":"Block A","installers":["ann","cy"],"inspectors":["bob","di"],

@@ -2,8 +2,8 @@
 import json
 import server/scenarios { Reply, kill, start }
 import ./clients {
-  add_lift, client, hand_over, has_fields, outcome, pass_and_accept, record, refit, shown_lift,
-  with_server, witness,
+  add_lift, client, expect_reply, hand_over, has_fields, outcome, pass_and_accept, record, refit,
+  shown_lift, with_server, witness,
 }
 
 with scenarios
@@ -60,37 +60,43 @@ test "the owner's example session" {
       "states":\{"hold":"pending","stop":"pending"},"blocking":["hold","stop"]}
       """)
 
-    expect_entry(
+    expect_reply(
       record("hold"),
+      201,
       `{"seq":1,"kind":"record","by":"ann","test":"hold","result":"pass","note":"","voided":[]}`,
     )
     slid =
       client("ann").post("/lifts/1/tests/stop/records", `{"result":"fail","note":"Slid too far"}`)
-    expect_entry(slid, `{"seq":2,"test":"stop","result":"fail","note":"Slid too far","voided":[]}`)
-    expect_entry(refit("brake", "B1", "B2"), """
+    expect_reply(
+      slid,
+      201,
+      `{"seq":2,"test":"stop","result":"fail","note":"Slid too far","voided":[]}`,
+    )
+    expect_reply(refit("brake", "B1", "B2"), 201, """
       \{"seq":3,"kind":"replacement","component":"brake","old_serial":"B1","new_serial":"B2",
       "voided":["hold","stop"]}
       """)
 
     blocked = hand_over(3)
     expect outcome(blocked) == "409 blocked" and has_fields(blocked, `{"blocking":["hold","stop"]}`)
-    expect_entry(record("hold"), `{"seq":4,"test":"hold","result":"pass"}`)
+    expect_reply(record("hold"), 201, `{"seq":4,"test":"hold","result":"pass"}`)
     expect outcome(witness("hold", 1)) == "409 stale"
-    expect_entry(record("stop"), `{"seq":5,"test":"stop","result":"pass"}`)
-    expect_entry(witness("hold", 4), """
+    expect_reply(record("stop"), 201, `{"seq":5,"test":"stop","result":"pass"}`)
+    expect_reply(witness("hold", 4), 201, """
       \{"seq":6,"kind":"witness","by":"bob","test":"hold","record":4,"verdict":"accept","voided":[]}
       """)
 
     kill()
     start([])
-    expect_entry(
+    expect_reply(
       witness("stop", 5),
+      201,
       `{"seq":7,"kind":"witness","test":"stop","record":5,"verdict":"accept"}`,
     )
-    expect_entry(hand_over(7), `{"seq":8,"kind":"handover","by":"bob","revision":7,"voided":[]}`)
+    expect_reply(
+      hand_over(7),
+      201,
+      `{"seq":8,"kind":"handover","by":"bob","revision":7,"voided":[]}`,
+    )
   })
-}
-
-fn expect_entry(reply: Reply, fields: Str) {
-  expect reply.status() == 201 and has_fields(reply, fields)
 }

@@ -1,8 +1,8 @@
 // A record, a fix or a change of team that names the revision that it was meant for (R23).
 import server/scenarios { Reply }
 import ./clients {
-  add_lift, change_team, client, fix, hand_over, outcome, pass_and_accept, raise, record, refit,
-  review, shown_lift, with_server,
+  add_lift, change_team, client, fix, hand_over, malformed_numbers, outcome, pass_and_accept, raise,
+  record, refit, review, shown_lift, with_server,
 }
 
 with scenarios
@@ -62,7 +62,7 @@ test "a revision has the handover's form, which outranks a bad team but not a mi
   with_server(() => {
     add_lift()
     _ = raise("minor")
-    for revision in ["-1", "1000000001", "1.0", "1e0", `"1"`, "null"] {
+    for revision in malformed_numbers(1) {
       head = `{"revision":` + revision
       whole = head + `,"result":"pass","installers":["zed"],"inspectors":["bob"]}`
       for path in ["tests/hold/records", "defects/1/fixes", "team"] {

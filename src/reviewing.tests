@@ -2,8 +2,8 @@
 import json
 import server/scenarios { Reply }
 import ./clients {
-  add_lift, client, fix, hand_over, has_fields, outcome, pass_and_accept, raise, record, refit,
-  review, shown_lift, with_server, witness,
+  add_lift, client, expect_reply, fix, hand_over, has_fields, malformed_numbers, outcome,
+  pass_and_accept, raise, record, refit, review, shown_lift, with_server, witness,
 }
 
 with scenarios
@@ -72,7 +72,7 @@ test "only an inspector reviews a defect, with a whole number for the fix" {
     }
 
     expect outcome(review(1, 2, "Accept")) == "400 invalid_field"
-    for seq in ["-1", "1000000001", "2.0", "2e0", `"2"`, "null"] {
+    for seq in malformed_numbers(2) {
       expect outcome(bob.post(path, `{"verdict":"accept","fix":` + seq + "}"))
         == "400 invalid_field"
     }
@@ -138,8 +138,4 @@ test "the owner's session with a brake that slips" {
       """)
     expect_reply(record("hold", by: "bob", id: 3), 409, `{"error":"held","defects":[2]}`)
   })
-}
-
-fn expect_reply(reply: Reply, status: Int, fields: Str) {
-  expect reply.status() == status and has_fields(reply, fields)
 }

@@ -1,8 +1,8 @@
 // Witnessing a test (R8, R9).
 import server/scenarios
 import ./clients {
-  add_lift, client, has_fields, outcome, pass_and_accept, record, refit, shown_lift, with_server,
-  witness,
+  add_lift, client, has_fields, malformed_numbers, outcome, pass_and_accept, record, refit,
+  shown_lift, with_server, witness,
 }
 
 with scenarios
@@ -78,7 +78,7 @@ test "only an inspector witnesses, with a whole number for the record" {
 
     (bob, path) = (client("bob"), "/lifts/1/tests/hold/witness")
     expect outcome(bob.post(path, `{"record":-1}`)) == "400 missing_field"
-    for seq in ["-1", "1000000001", "1.0", "1e0", `"1"`, "null", "9".repeat(30)] {
+    for seq in malformed_numbers(1) {
       expect outcome(bob.post(path, `{"verdict":"accept","record":` + seq + "}"))
         == "400 invalid_field"
     }
