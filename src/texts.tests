@@ -29,7 +29,9 @@ fn expect_kept(name: Str, serial: Str, note: Str) {
   expect_note("bob", "defects", json.object().put("severity", "major"), defects_note)
   expect_note("ann", "defects/4/fixes", json.object(), note)
   expect_note("bob", "defects/4/review", json.object().put("fix", 5).put("verdict", "accept"), note)
-  expect_note("bob", "handover", json.object().put("revision", 6), note)
+  team = json.object().raw_list("installers", [`"ann"`]).raw_list("inspectors", [`"bob"`])
+  expect_note("ann", "team", team, note)
+  expect_note("bob", "handover", json.object().put("revision", 7), note)
 
   kill()
   start([])
@@ -37,7 +39,7 @@ fn expect_kept(name: Str, serial: Str, note: Str) {
   expect shown.text_at("name") == name and shown.text_at("components.0.serial") == serial
   expect client("bob").get("/lifts").text_at("lifts.0.name") == name
   expect history.text_at("entries.0.new_serial") == serial
-  for at in [0, 1, 2, 4, 5, 6] { expect history.text_at("entries.{at}.note") == note }
+  for at in [0, 1, 2, 4, 5, 6, 7] { expect history.text_at("entries.{at}.note") == note }
   expect history.text_at("entries.3.note") == defects_note
   expect client("bob").get("/lifts/1/defects").text_at("defects.0.note") == defects_note
 }
