@@ -1,4 +1,4 @@
-// Changing a lift's team (R20 to R22).
+// Changing a lift's team (R20, R21). barring.tests has what a new inspector may not do.
 import server/scenarios { Reply, kill, start }
 import ./clients {
   add_lift, change_team, client, fix, hand_over, has_fields, outcome, pass_and_accept, raise,
@@ -156,41 +156,5 @@ test "the caller is judged first, then the body, then the team, and then the han
 
     expect outcome(change_team(["zed"], ["bob"])) == "422 bad_team"
     expect outcome(change_team(["ann"], ["bob"])) == "409 handed_over"
-  })
-}
-
-test "an installer who becomes an inspector witnesses no run, whoever recorded it" {
-  with_server(() => {
-    add_lift()
-    _ = [record("hold", by: "cy"), record("stop", by: "cy"), record("force", "fail", by: "cy")]
-    expect outcome(change_team(["ann"], ["bob", "cy"])) == "201"
-    for verdict in ["accept", "reject"] {
-      expect outcome(witness("hold", 1, verdict, by: "cy")) == "403 forbidden"
-    }
-
-    // Every other refusal comes first.
-    expect outcome(witness("force", 3, by: "cy")) == "409 not_witnessable"
-    expect outcome(witness("hold", 2, by: "cy")) == "409 stale"
-    expect outcome(witness("stop", 2, by: "cy")) == "409 prerequisite"
-    expect shown_lift().int_at("revision") == 4
-
-    expect outcome(witness("hold", 1)) == "201"
-    expect outcome(witness("force", record("force").int_at("seq"), by: "cy")) == "403 forbidden"
-  })
-}
-
-test "they review no fix either, even after a time off the lift" {
-  with_server(() => {
-    add_lift()
-    _ = [raise("major", by: "cy"), fix(1, by: "cy")]
-    _ = [change_team(["ann"], ["bob"]), change_team(["ann"], ["bob", "cy"])]
-    for verdict in ["accept", "reject"] {
-      expect outcome(review(1, 2, verdict, by: "cy")) == "403 forbidden"
-    }
-
-    expect has_fields(shown_lift(), `{"revision":4,"defects":[1]}`)
-    _ = [review(1, 2, "reject"), fix(1)]
-    expect outcome(review(1, 2, by: "cy")) == "409 stale"
-    expect outcome(review(1, 6, by: "cy")) == "403 forbidden"
   })
 }

@@ -1,6 +1,6 @@
 // Whatever a browser or a proxy adds to a call, a member gets the usual replies and a stranger gets
 // 401. The exception is a call that another origin's page could have forged with a cookie.
-import server/scenarios { Reply, close, fill_in_path, served_routes, write }
+import server/scenarios { Reply, anonymous, close, fill_in_path, served_routes, write }
 import ./clients {
   add_lift, client, hand_over, has_fields, outcome, pass_and_accept, small_plan, token_of,
   usual_plan, with_server,
@@ -106,6 +106,21 @@ fn try_every_route(headers: Headers) {
         expect outcome(headers.send(member, method, path, body)) == expected
       }
     }
+  })
+}
+
+test "a stranger gets 401 through a proxy that passes on a name and a port" {
+  with_server(() => {
+    stranger = anonymous().with_header("host", "lifts.example:8443")
+    expect outcome(stranger.get("/lifts")) == "401 unauthorized"
+  })
+}
+
+test "a POST of plain text with a cookie and another site's origin is refused, and changes nothing" {
+  with_server(() => {
+    ann = client("ann").with_header("origin", "https://tools.example").with_header("cookie", "a=b")
+    expect outcome(ann.post("/lifts", usual_plan, :text)) == "401 unauthorized"
+    expect ann.get("/lifts").int_at("lifts.size") == 0
   })
 }
 

@@ -63,21 +63,6 @@ test "a path of over 4,096 bytes gets 414, and another caller's stet-owner gets 
   })
 }
 
-test "a POST of plain text with a cookie and another site's origin is refused, and changes nothing" {
-  with_server(() => {
-    ann = client("ann").with_header("origin", "https://tools.example").with_header("cookie", "a=b")
-    expect outcome(ann.post("/lifts", usual_plan, :text)) == "401 unauthorized"
-    expect ann.get("/lifts").int_at("lifts.size") == 0
-  })
-}
-
-test "a stranger gets 401 through a proxy that passes on a name and a port" {
-  with_server(() => {
-    stranger = anonymous().with_header("host", "lifts.example:8443")
-    expect outcome(stranger.get("/lifts")) == "401 unauthorized"
-  })
-}
-
 test "an id or a key that can't be decoded names nothing, and a large body outranks that" {
   with_server(() => {
     add_lift()

@@ -207,7 +207,7 @@ fn Model.refusal(self, by: Str, entitled: [Text], by_rule: [(Bool, Str)]) -> Tex
 }
 
 // The last refusal of a witness, a review or a handover.
-fn Model.own_work(self, by: Str) -> Text? {
+fn Model.barred_refusal(self, by: Str) -> Text? {
   if @workers.has(by) { "403 forbidden" } else { none }
 }
 
@@ -260,7 +260,7 @@ fn Model.witness(edit self, by: Str, key: Str, accepts: Bool, aim: Aim = :exact)
     (accepts and @states[key] == "witnessed", "not_witnessable"),
     (seq != latest, "stale"),
     (accepts and @test(key).after.any(each => @states[each] != "witnessed"), "prerequisite"),
-  ]) else @own_work(by)
+  ]) else @barred_refusal(by)
 
   @check(witness(key, seq, if accepts { "accept" } else { "reject" }, by, @id), refusal)
 }
@@ -302,7 +302,7 @@ fn Model.review(edit self, by: Str, seq: Int, accepts: Bool, aim: Aim = :exact) 
     some(defect) => @refusal(by, @inspectors, [
       (defect.state != "fixed", "not_fixed"),
       (defect.fix != named, "stale"),
-    ]) else @own_work(by)
+    ]) else @barred_refusal(by)
     none => "404 not_found"
   }
 
@@ -319,7 +319,7 @@ fn Model.hand_over(edit self, by: Str, aim: Aim) {
   refusal = @refusal(by, @inspectors, [
     (revision != @revision, "stale"),
     (not @blocking().is_empty() or not @outstanding().is_empty(), "blocked"),
-  ]) else @own_work(by)
+  ]) else @barred_refusal(by)
 
   @check(hand_over(revision, by, @id), refusal)
 }

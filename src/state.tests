@@ -137,7 +137,7 @@ test "only its owner changes a lift's team, by an entry" {
   expect broken_rule(before, "ann", state => state.act_silently(change)) == rule
 }
 
-test "nobody witnesses their own work" {
+test "nobody witnesses a run on a lift that they worked on" {
   var before = state_with_an_entry()
   before.act("ann", passed_run)
   before.act("ann", :team(team_of("cy", ["cy"], ["ann", "bob"])))
