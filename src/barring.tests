@@ -1,8 +1,8 @@
 // Someone who has worked on a lift never signs it off (R22).
 import server/scenarios { kill, start }
 import ./clients {
-  add_lift, change_team, client, fix, hand_over, has_fields, outcome, pass_and_accept, raise,
-  record, refit, review, shown_lift, with_server, witness,
+  add_lift, add_lift_with_a_rejected_fix, change_team, client, fix, hand_over, has_fields, outcome,
+  pass_and_accept, raise, record, refit, review, shown_lift, with_server, witness,
 }
 
 with scenarios
@@ -75,6 +75,14 @@ test "someone who made a fix reviews no fix, even after a time off the lift" {
     _ = [review(1, 2, "reject"), fix(1)]
     expect outcome(review(1, 2, by: "cy")) == "409 stale"
     expect outcome(review(1, 6, by: "cy")) == "403 forbidden"
+  })
+}
+
+test "an installer who swaps roles with the inspector can't review that person's fix" {
+  with_server(() => {
+    add_lift_with_a_rejected_fix()
+    _ = [change_team(["bob"], ["ann"], "bob"), fix(2, by: "bob")]
+    expect outcome(review(2, 7, by: "ann")) == "403 forbidden"
   })
 }
 

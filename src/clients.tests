@@ -55,6 +55,13 @@ pub const small_plan = """
   "components":[\{"key":"brake","serial":"B1"}],"tests":[\{"key":"hold","uses":["brake"]}]}
   """
 
+// The small plan, with a second test that comes after the first.
+pub const chain_plan = """
+  \{"name":"Block C","installers":["ann"],"inspectors":["bob"],
+  "components":[\{"key":"brake","serial":"B1"}],
+  "tests":[\{"key":"hold","uses":["brake"]},\{"key":"stop","after":["hold"]}]}
+  """
+
 // The usual plan, with one field's JSON replaced.
 pub fn plan_with(field: Str, value: Str) -> Text {
   var plan = json.parse(usual_plan).tree()
@@ -62,9 +69,9 @@ pub fn plan_with(field: Str, value: Str) -> Text {
   plan.json()
 }
 
-// Has ann create a lift with the usual plan.
-pub fn add_lift() {
-  expect client("ann").post("/lifts", usual_plan).status() == 201
+// Has ann create a lift.
+pub fn add_lift(plan: Str = usual_plan) {
+  expect client("ann").post("/lifts", plan).status() == 201
 }
 
 // The helpers below act on lift 1, unless they're given another id.
@@ -159,4 +166,12 @@ pub fn pass_and_accept(tests: [Str]) {
   for test in tests {
     expect witness(test, record(test).int_at("seq")).status() == 201
   }
+}
+
+// Adds a lift with the chain plan and five entries. bob raises a major defect in its brake as entry
+// 2, and rejects ann's fix of it, which is entry 3.
+pub fn add_lift_with_a_rejected_fix() {
+  add_lift(chain_plan)
+  _ = [record("hold"), raise("major", component: "brake"), fix(2), record("hold")]
+  expect_reply(review(2, 3, "reject"), 201, `{"seq":5}`)
 }

@@ -1,9 +1,9 @@
 // Handing a lift over (R13).
 import json
-import server/scenarios { Reply, kill, start }
+import server/scenarios { kill, start }
 import ./clients {
-  add_lift, client, expect_reply, hand_over, has_fields, outcome, pass_and_accept, record, refit,
-  shown_lift, with_server, witness,
+  add_lift, chain_plan, client, expect_reply, hand_over, has_fields, outcome, pass_and_accept,
+  record, refit, shown_lift, with_server, witness,
 }
 
 with scenarios
@@ -45,17 +45,10 @@ test "only an inspector hands a lift over, and then it can be read but not chang
   })
 }
 
-test "the owner's example session" {
+test "a lift is handed over after a failed run, a new brake, its retests and a restart" {
   with_server(() => {
-    created = client("ann").post(
-      "/lifts",
-      """
-        \{"name":"Block A","installers":["ann"],"inspectors":["bob"],
-        "components":[\{"key":"brake","serial":"B1"}],
-        "tests":[\{"key":"hold","uses":["brake"]},\{"key":"stop","after":["hold"]}]}
-        """,
-    )
-    expect created.status() == 201 and has_fields(created, """
+    created = client("ann").post("/lifts", chain_plan)
+    expect_reply(created, 201, """
       \{"id":1,"owner":"ann","status":"open","revision":0,
       "states":\{"hold":"pending","stop":"pending"},"blocking":["hold","stop"]}
       """)

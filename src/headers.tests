@@ -2,7 +2,7 @@
 // 401. The exception is a call that another origin's page could have forged with a cookie.
 import server/scenarios { Reply, anonymous, close, fill_in_path, served_routes, write }
 import ./clients {
-  add_lift, client, hand_over, has_fields, outcome, pass_and_accept, small_plan, token_of,
+  add_lift, client, expect_reply, hand_over, outcome, pass_and_accept, small_plan, token_of,
   usual_plan, with_server,
 }
 
@@ -168,53 +168,6 @@ test "the calls above reach every route" {
   })
 }
 
-test "the owner's session from another site's page" {
-  with_server(() => {
-    add_lift()
-    pass_and_accept(["hold", "stop", "force"])
-    expect outcome(hand_over(6)) == "201"
-
-    (ann, bob) = ("Bearer {token_of("ann")}", "Bearer {token_of("bob")}")
-    page = Headers {
-      host: "127.0.0.1:8090",
-      origin: "https://tools.example",
-      site: "",
-      cookie: "session=1",
-      content_type: "application/json",
-    }
-
-    created = page.send(ann, "POST", "/lifts", small_plan)
-    expect created.status() == 201 and has_fields(created, `{"id":2,"owner":"ann","revision":0}`)
-
-    (records, pass) = ("/lifts/2/tests/hold/records", `{"result":"pass"}`)
-    as_text = Headers { ..page, content_type: "text/plain" }
-    expect outcome(as_text.send(ann, "POST", records, pass)) == "401 unauthorized"
-    by_cookie = Headers { ..page, origin: "", cookie: "session={token_of("ann")}" }
-    expect outcome(by_cookie.send("", "POST", records, pass)) == "401 unauthorized"
-
-    untyped = Headers { ..page, content_type: "" }
-    shown = untyped.send(bob, "GET", "/lifts/2", "")
-    expect shown.status() == 200
-    expect has_fields(shown, `{"id":2,"revision":0,"states":{"hold":"pending"}}`)
-    deleted = untyped.send(ann, "DELETE", "/lifts/2", "")
-    expect deleted.status() == 200 and has_fields(deleted, `{"deleted":2}`)
-
-    fetched = Headers {
-      ..page,
-      origin: "",
-      site: "cross-site",
-      content_type: "application/json; charset=utf-8",
-    }
-
-    serials = `{"old_serial":"B2","new_serial":"B3"}`
-    replaced = fetched.send(ann, "POST", "/lifts/1/components/brake/replacements", serials)
-    expect outcome(replaced) == "409 handed_over"
-
-    half_a_pair = `{"revision":8,"extra":"\ud800"}`
-    expect outcome(page.send(bob, "POST", "/lifts/1/handover", half_a_pair)) == "400 bad_json"
-  })
-}
-
 test "an upgrade, or a malformed or repeated type, is refused only with a cookie and another origin" {
   (content_type, extra) = each(
     ("application/json", "upgrade: websocket"),
@@ -228,5 +181,57 @@ test "an upgrade, or a malformed or repeated type, is refused only with a cookie
     cookie: each("", "session=1"),
     content_type,
     extra,
+  })
+}
+
+// What a browser sends for a script on another origin's page.
+const page = Headers {
+  host: "127.0.0.1:8090",
+  origin: "https://tools.example",
+  site: "",
+  cookie: "session=1",
+  content_type: "application/json",
+}
+
+test "another origin's page creates, reads and deletes a lift, but not by plain text or a cookie" {
+  with_server(() => {
+    add_lift()
+    (ann, bob) = ("Bearer {token_of("ann")}", "Bearer {token_of("bob")}")
+    created = page.send(ann, "POST", "/lifts", small_plan)
+    expect_reply(created, 201, `{"id":2,"owner":"ann","revision":0}`)
+
+    (records, pass) = ("/lifts/2/tests/hold/records", `{"result":"pass"}`)
+    as_text = Headers { ..page, content_type: "text/plain" }
+    expect outcome(as_text.send(ann, "POST", records, pass)) == "401 unauthorized"
+    by_cookie = Headers { ..page, origin: "", cookie: "session={token_of("ann")}" }
+    expect outcome(by_cookie.send("", "POST", records, pass)) == "401 unauthorized"
+
+    untyped = Headers { ..page, content_type: "" }
+    shown = untyped.send(bob, "GET", "/lifts/2", "")
+    expect_reply(shown, 200, `{"id":2,"revision":0,"states":{"hold":"pending"}}`)
+    expect_reply(untyped.send(ann, "DELETE", "/lifts/2", ""), 200, `{"deleted":2}`)
+  })
+}
+
+test "another origin's page gets the usual refusals, and not 401" {
+  with_server(() => {
+    add_lift()
+    pass_and_accept(["hold", "stop", "force"])
+    expect outcome(hand_over(6)) == "201"
+
+    (ann, bob) = ("Bearer {token_of("ann")}", "Bearer {token_of("bob")}")
+    fetched = Headers {
+      ..page,
+      origin: "",
+      site: "cross-site",
+      content_type: "application/json; charset=utf-8",
+    }
+
+    serials = `{"old_serial":"B2","new_serial":"B3"}`
+    replaced = fetched.send(ann, "POST", "/lifts/1/components/brake/replacements", serials)
+    expect outcome(replaced) == "409 handed_over"
+
+    half_a_pair = `{"revision":8,"extra":"\ud800"}`
+    expect outcome(page.send(bob, "POST", "/lifts/1/handover", half_a_pair)) == "400 bad_json"
   })
 }

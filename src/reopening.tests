@@ -1,7 +1,8 @@
 // A replacement reopens the fixed defects that it may have undone (R15).
 import server/scenarios
 import ./clients {
-  add_lift, client, fix, has_fields, outcome, raise, record, refit, review, with_server,
+  add_lift, add_lift_with_a_rejected_fix, change_team, client, expect_reply, fix, has_fields,
+  outcome, raise, record, refit, review, with_server,
 }
 
 with scenarios
@@ -26,6 +27,17 @@ test "a fix can't be accepted once the faulty part is back in, and the defect ne
 
     expect outcome(refit("brake", "B2", "B1")) == "201"
     expect defect_states() == ["closed"]
+  })
+}
+
+test "a new part reopens a defect's second fix, even if it has no test left to void" {
+  with_server(() => {
+    add_lift_with_a_rejected_fix()
+    _ = [change_team(["bob"], ["ann"], "bob"), fix(2, by: "bob")]
+    expect_reply(refit("brake", "B1", "B2", by: "bob"), 201, """
+      \{"seq":8,"kind":"replacement","component":"brake","new_serial":"B2","voided":[]}
+      """)
+    expect_reply(record("hold", by: "bob"), 409, `{"error":"held","defects":[2]}`)
   })
 }
 

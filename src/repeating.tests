@@ -1,8 +1,9 @@
 // A record, a fix or a change of team that names the revision that it was meant for (R23).
 import server/scenarios { Reply }
 import ./clients {
-  add_lift, change_team, client, fix, hand_over, malformed_numbers, outcome, pass_and_accept, raise,
-  record, refit, review, shown_lift, with_server,
+  add_lift, add_lift_with_a_rejected_fix, change_team, client, expect_reply, fix, hand_over,
+  malformed_numbers, outcome, pass_and_accept, raise, record, refit, review, shown_lift, small_plan,
+  with_server,
 }
 
 with scenarios
@@ -55,6 +56,34 @@ test "the current revision is taken, and no entry shows it" {
     }
 
     expect not client("ann").get("/lifts/1/history").body.contains("revision")
+  })
+}
+
+test "a stale fix uses up no revision, and a change of team and a fix are then taken at theirs" {
+  with_server(() => {
+    add_lift_with_a_rejected_fix()
+    late_fix = `{"note":"Springs reset","revision":2}`
+    expect_reply(send("defects/2/fixes", late_fix), 409, `{"error":"stale"}`)
+
+    expect_reply(change_team(["bob"], ["ann"], "bob", revision: 5), 201, """
+      \{"seq":6,"kind":"team","owner":"bob","installers":["bob"],"inspectors":["ann"]}
+      """)
+
+    new_fix = `{"note":"Linings changed","revision":6}`
+    expect_reply(client("bob").post("/lifts/1/defects/2/fixes", new_fix), 201, """
+      \{"seq":7,"kind":"fix","by":"bob","defect":2,"voided":[]}
+      """)
+  })
+}
+
+test "a failure that follows a pass is taken at the current revision" {
+  with_server(() => {
+    add_lift(small_plan)
+    _ = [change_team(["bob"], ["ann"], "bob"), record("hold", by: "bob")]
+    slipped = `{"result":"fail","note":"Slipped on the second run","revision":2}`
+    expect_reply(client("bob").post("/lifts/1/tests/hold/records", slipped), 201, """
+      \{"seq":3,"kind":"record","by":"bob","test":"hold","result":"fail","voided":[]}
+      """)
   })
 }
 

@@ -1,9 +1,9 @@
 // Reviewing a defect's fix (R19).
 import json
-import server/scenarios { Reply }
+import server/scenarios
 import ./clients {
-  add_lift, client, expect_reply, fix, hand_over, has_fields, malformed_numbers, outcome,
-  pass_and_accept, raise, record, refit, review, shown_lift, with_server, witness,
+  add_lift, chain_plan, client, expect_reply, fix, hand_over, has_fields, malformed_numbers,
+  outcome, pass_and_accept, raise, record, review, shown_lift, with_server, witness,
 }
 
 with scenarios
@@ -84,22 +84,13 @@ test "only an inspector reviews a defect, with a whole number for the fix" {
   })
 }
 
-test "the owner's session with a brake that slips" {
+test "a defect whose fix is rejected voids the retest, and still blocks the handover" {
   with_server(() => {
     for _ in 0..2 { add_lift() }
     (ann, bob) = (client("ann"), client("bob"))
-    expect_reply(
-      ann.post(
-        "/lifts",
-        """
-          \{"name":"Block C","installers":["ann"],"inspectors":["bob"],
-          "components":[\{"key":"brake","serial":"B1"}],
-          "tests":[\{"key":"hold","uses":["brake"]},\{"key":"stop","after":["hold"]}]}
-          """,
-      ),
-      201,
-      `{"id":3,"revision":0,"blocking":["hold","stop"],"defects":[]}`,
-    )
+    expect_reply(ann.post("/lifts", chain_plan), 201, """
+      \{"id":3,"revision":0,"blocking":["hold","stop"],"defects":[]}
+      """)
     expect_reply(record("hold", id: 3), 201, `{"seq":1,"kind":"record","test":"hold"}`)
 
     slips = `{"severity":"major","component":"brake","note":"Slips when warm"}`
@@ -119,23 +110,5 @@ test "the owner's session with a brake that slips" {
     expect_reply(hand_over(5, id: 3), 409, """
       \{"error":"blocked","blocking":["hold","stop"],"defects":[2]}
       """)
-
-    late_fix = `{"note":"Springs reset","revision":2}`
-    expect_reply(ann.post("/lifts/3/defects/2/fixes", late_fix), 409, `{"error":"stale"}`)
-
-    rota = `{"owner":"bob","installers":["bob"],"inspectors":["ann"],"revision":5}`
-    expect_reply(ann.post("/lifts/3/team", rota), 201, """
-      \{"seq":6,"kind":"team","owner":"bob","installers":["bob"],"inspectors":["ann"]}
-      """)
-
-    new_fix = `{"note":"Linings changed","revision":6}`
-    expect_reply(bob.post("/lifts/3/defects/2/fixes", new_fix), 201, """
-      \{"seq":7,"kind":"fix","by":"bob","defect":2,"voided":[]}
-      """)
-    expect_reply(review(2, 7, by: "ann", id: 3), 403, `{"error":"forbidden"}`)
-    expect_reply(refit("brake", "B1", "B2", "bob", 3), 201, """
-      \{"seq":8,"kind":"replacement","component":"brake","new_serial":"B2","voided":[]}
-      """)
-    expect_reply(record("hold", by: "bob", id: 3), 409, `{"error":"held","defects":[2]}`)
   })
 }
