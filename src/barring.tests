@@ -1,8 +1,9 @@
 // Someone who has worked on a lift never signs it off (R22).
 import server/scenarios { kill, start }
 import ./clients {
-  add_lift, add_lift_with_a_rejected_fix, change_team, client, fix, hand_over, has_fields, outcome,
-  pass_and_accept, raise, record, refit, review, shown_lift, with_server, witness,
+  add_lift, add_lift_with_a_rejected_fix, change_team, client, expect_reply, fix, hand_over,
+  has_fields, outcome, pass_and_accept, raise, record, refit, review, shown_lift, small_plan,
+  with_server, witness,
 }
 
 with scenarios
@@ -86,6 +87,16 @@ test "an installer who swaps roles with the inspector can't review that person's
   })
 }
 
+test "a barred inspector is still told what blocks the handover" {
+  with_server(() => {
+    add_lift_with_a_rejected_fix()
+    _ = [change_team(["bob"], ["ann"], "bob"), fix(2, by: "bob"), refit("brake", "B1", "B2", "bob")]
+    expect_reply(hand_over(8, by: "ann"), 409, """
+      \{"error":"blocked","blocking":["hold","stop"],"defects":[2]}
+      """)
+  })
+}
+
 test "creating a lift, a defect, a change of team and work on another lift bar nobody" {
   with_server(() => {
     for _ in 0..2 { add_lift() }
@@ -97,6 +108,18 @@ test "creating a lift, a defect, a change of team and work on another lift bar n
     }
 
     expect outcome(hand_over(10, by: "ann")) == "201"
+  })
+}
+
+test "a former installer who only raised a defect can reject a run" {
+  with_server(() => {
+    add_lift(small_plan)
+    _ = change_team(["bob"], ["ann"], "bob")
+    _ = [record("hold", by: "bob"), record("hold", "fail", by: "bob")]
+    _ = [raise("minor", test: "hold", by: "ann"), record("hold", by: "bob")]
+    expect_reply(witness("hold", 5, "reject", by: "ann"), 201, """
+      \{"seq":6,"kind":"witness","by":"ann","test":"hold","record":5,"verdict":"reject","voided":[]}
+      """)
   })
 }
 

@@ -2,8 +2,8 @@
 import json
 import server/scenarios
 import ./clients {
-  add_lift, client, hand_over, has_fields, outcome, pass_and_accept, raise, record, refit,
-  shown_lift, with_server,
+  add_lift, client, expect_reply, hand_over, has_fields, outcome, pass_and_accept, raise, record,
+  refit, shown_lift, small_plan, with_server,
 }
 
 with scenarios
@@ -73,6 +73,28 @@ test "a minor defect voids nothing, and doesn't block the handover" {
 
     expect has_fields(shown_lift(), `{"blocking":[],"defects":[]}`)
     expect outcome(hand_over(9)) == "201"
+  })
+}
+
+test "a minor defect in a failed test doesn't void it, or hold its next run" {
+  with_server(() => {
+    add_lift(small_plan)
+    _ = record("hold", "fail")
+    expect_reply(raise("minor", test: "hold", by: "ann"), 201, """
+      \{"seq":2,"kind":"defect","by":"ann","severity":"minor","component":null,"test":"hold",
+      "voided":[]}
+      """)
+    expect_reply(record("hold", revision: 2), 201, """
+      \{"seq":3,"kind":"record","by":"ann","test":"hold","result":"pass","voided":[]}
+      """)
+  })
+}
+
+test "an empty note outranks a test that the plan lacks, on an open lift too" {
+  with_server(() => {
+    add_lift(small_plan)
+    body = `{"severity":"major","test":"stop","note":""}`
+    expect outcome(client("ann").post("/lifts/1/defects", body)) == "400 invalid_field"
   })
 }
 

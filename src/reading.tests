@@ -2,8 +2,8 @@
 import json
 import server/scenarios
 import ./clients {
-  add_lift, client, fix, has_fields, outcome, plan_with, raise, record, review, usual_plan,
-  with_server,
+  add_lift, chain_plan, change_team, client, expect_reply, fix, has_fields, outcome, plan_with,
+  raise, record, review, small_plan, usual_plan, with_server,
 }
 
 with scenarios
@@ -52,6 +52,18 @@ test "`after` is 1 to 10 digits" {
     for after in ["", "x", "-1", "+1", "1.0", "00000000001", "%zz", "1&after=2"] {
       expect outcome(client("ann").get("/lifts?after={after}")) == "400 invalid_field"
     }
+  })
+}
+
+test "a listing starts after the given id, skips a deleted lift, and has each current revision" {
+  with_server(() => {
+    for plan in [usual_plan, usual_plan, chain_plan, small_plan] { add_lift(plan) }
+    _ = client("ann").delete("/lifts/2")
+    _ = [record("hold", id: 3), raise("minor", id: 3), change_team(["bob"], ["ann"], "bob", id: 4)]
+    expect_reply(client("bob").get("/lifts?after=1"), 200, """
+      \{"lifts":[\{"id":3,"name":"Block C","status":"open","revision":2},
+      \{"id":4,"name":"Block B","status":"open","revision":1}],"next":null}
+      """)
   })
 }
 

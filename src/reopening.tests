@@ -38,6 +38,10 @@ test "a new part reopens a defect's second fix, even if it has no test left to v
       \{"seq":8,"kind":"replacement","component":"brake","new_serial":"B2","voided":[]}
       """)
     expect_reply(record("hold", by: "bob"), 409, `{"error":"held","defects":[2]}`)
+    expect_reply(client("ann").get("/lifts/1/defects"), 200, """
+      \{"defects":[\{"seq":2,"by":"bob","note":"Slips","severity":"major","component":"brake",
+      "test":null,"state":"open","fix":7}],"next":null}
+      """)
   })
 }
 

@@ -101,6 +101,9 @@ test "a revision has the handover's form, which outranks a bad team but not a mi
       for path in ["tests/hold/records", "team"] {
         expect outcome(send(path, head + "}")) == "400 missing_field"
       }
+
+      both_roles = head + `,"installers":["ann"],"inspectors":["ann"]}`
+      expect outcome(send("team", both_roles)) == "400 invalid_field"
     }
   })
 }
