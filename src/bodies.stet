@@ -55,64 +55,73 @@ fn number(node: Node) -> Number { valid(Number.of(valid(node.as_int()))) }
 fn serial(node: Node) -> Serial { valid(Serial.of(text(node))) }
 fn verdict(node: Node) -> Verdict { valid(Verdict.from_name(text(node))) }
 
-pub data NewEntry { action: Action, note: Note, revision: Number? }
+// Only a record, a fix or a change of team can have an `expected_revision` (R23).
+pub data NewEntry { action: Action, note: Note, expected_revision: Number? = none }
 
-// `by` is the caller, and `callers` is everyone who has a token.
+// Each kind of entry has one reader, which reads its whole body. `by` is the caller, and `callers`
+// is everyone who has a token.
 pub fn new_entry(target: Target, body: [u8], by: Str, callers: [Text]) -> NewEntry {
   doc = parse(body)
-  action: Action = match target {
-    :record(test) => :record(record(test, doc.root()))
-    :witness(test) => :witness(witness(test, doc.root()))
-    :replacement(component_key) => :replacement(replacement(component_key, doc.root()))
-    :handover => :handover(handover(doc.root()))
-    :defect => :defect(report(doc.root()))
-    :fix(defect) => :fix(Fix { defect })
-    :review(defect) => :review(review(defect, doc.root()))
-    :team => :team(new_team(doc.root(), by, callers))
+  match target {
+    :record(test) => new_record(test, doc.root())
+    :witness(test) => new_witness(test, doc.root())
+    :replacement(component_key) => new_replacement(component_key, doc.root())
+    :handover => new_handover(doc.root())
+    :defect => new_defect(doc.root())
+    :fix(defect) => new_fix(defect, doc.root())
+    :review(defect) => new_review(defect, doc.root())
+    :team => new_team(doc.root(), by, callers)
   }
-
-  revision = if target is :record(_) | :fix(_) | :team {
-    optional_revision(doc.root())
-  } else {
-    none
-  }
-
-  NewEntry { action, note: note(doc.root()), revision }
 }
 
-fn optional_revision(object: Node) -> Number? { number(try object.get("revision")) }
-fn note(object: Node) -> Note { valid(Note.of(text(object.get("note") else return ""))) }
+fn note_in(object: Node) -> Note { valid(Note.of(text(object.get("note") else return ""))) }
+fn revision_in(object: Node) -> Number? { number(try object.get("revision")) }
 
-fn record(test: Key, object: Node) -> Record {
+fn new_record(test: Key, object: Node) -> NewEntry {
   require_fields(object, ["result"])
   word = text(object.at("result"))
-  Record { test, result: valid(Result.all.first_where(result => result.word == word)) }
+  record = Record { test, result: valid(Result.all.first_where(result => result.word == word)) }
+  NewEntry {
+    action: :record(record),
+    note: note_in(object),
+    expected_revision: revision_in(object),
+  }
 }
 
-fn witness(test: Key, object: Node) -> Witness {
+fn new_witness(test: Key, object: Node) -> NewEntry {
   require_fields(object, ["record", "verdict"])
-  Witness { test, record: number(object.at("record")), verdict: verdict(object.at("verdict")) }
+  witness = Witness {
+    test,
+    record: number(object.at("record")),
+    verdict: verdict(object.at("verdict")),
+  }
+
+  NewEntry { action: :witness(witness), note: note_in(object) }
 }
 
-fn replacement(component_key: Key, object: Node) -> Replacement {
+fn new_replacement(component_key: Key, object: Node) -> NewEntry {
   require_fields(object, ["old_serial", "new_serial"])
-  Replacement {
+  replacement = Replacement {
     component: component_key,
     old_serial: serial(object.at("old_serial")),
     new_serial: serial(object.at("new_serial")),
   }
+
+  NewEntry { action: :replacement(replacement), note: note_in(object) }
 }
 
-fn handover(object: Node) -> Handover {
+fn new_handover(object: Node) -> NewEntry {
   require_fields(object, ["revision"])
-  Handover { revision: number(object.at("revision")) }
+  handover = Handover { revision: number(object.at("revision")) }
+  NewEntry { action: :handover(handover), note: note_in(object) }
 }
 
 // Only a defect has to have a note.
-fn report(object: Node) -> Report {
+fn new_defect(object: Node) -> NewEntry {
   require_fields(object, ["severity", "note"])
   refuse_other_fields(object, ["severity", "note", "component", "test"])
-  if text(object.at("note")).is_empty() { fail Refusal.invalid_field.error() }
+  note = note_in(object)
+  if note.is_empty() { fail Refusal.invalid_field.error() }
 
   subject: Subject = match (object.get("component"), object.get("test")) {
     (some(node), none) => :component(key(node))
@@ -121,21 +130,35 @@ fn report(object: Node) -> Report {
     (some(_), some(_)) => fail Refusal.invalid_field.error()
   }
 
-  Report { severity: valid(Severity.from_name(text(object.at("severity")))), subject }
+  severity = valid(Severity.from_name(text(object.at("severity"))))
+  NewEntry { action: :defect(Report { severity, subject }), note }
 }
 
-fn review(defect: Int, object: Node) -> Review {
+fn new_fix(defect: Int, object: Node) -> NewEntry {
+  NewEntry {
+    action: :fix(Fix { defect }),
+    note: note_in(object),
+    expected_revision: revision_in(object),
+  }
+}
+
+fn new_review(defect: Int, object: Node) -> NewEntry {
   require_fields(object, ["fix", "verdict"])
-  Review { defect, fix: number(object.at("fix")), verdict: verdict(object.at("verdict")) }
+  review = Review { defect, fix: number(object.at("fix")), verdict: verdict(object.at("verdict")) }
+  NewEntry { action: :review(review), note: note_in(object) }
 }
 
 // Only the owner may change a team, so the owner that it defaults to is the caller.
-fn new_team(object: Node, by: Str, callers: [Text]) -> Team {
+fn new_team(object: Node, by: Str, callers: [Text]) -> NewEntry {
   require_fields(object, ["installers", "inspectors"])
   (installers, inspectors) = (names(object.at("installers")), names(object.at("inspectors")))
   owner: Text = if object.get("owner") is some(node) { text(node) } else { by }
-  _ = (note(object), optional_revision(object))  // An invalid field outranks a bad team.
-  Team.of(owner, installers, inspectors, callers) else fail Refusal.bad_team.error()
+  note = note_in(object)
+  expected_revision = revision_in(object)
+
+  // An invalid field outranks a bad team, so read every field above this line.
+  team = Team.of(owner, installers, inspectors, callers) else fail Refusal.bad_team.error()
+  NewEntry { action: :team(team), note, expected_revision }
 }
 
 // Repeated names and deep nesting are still JSON, and may be in a field that has to be ignored.

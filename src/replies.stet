@@ -58,7 +58,7 @@ pub fn check_access(state: State, caller: Str, id: Int, target: Target) {
 }
 
 pub fn append(edit state: State, caller: Str, id: Int, now: Moment, new: NewEntry) -> Response {
-  match state.append(id, caller, now, new.note, new.action, new.revision) {
+  match state.append(id, caller, now, new.note, new.action, new.expected_revision) {
     :added(seq, entry) => http.json(201, views.entry(seq, entry))
     :refused(:blocked) => http.json(409, views.blocked(state.lift_for(caller, id)))
     :refused(:held) if new.action is :record(record) =>
