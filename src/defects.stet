@@ -20,8 +20,8 @@ pub fn position(defects: [Defect], seq: Int) -> Size {
 // Whether a defect that was reported in this way covers the test (R16).
 pub spec fn covers(plan: Plan, report: Report, at: Int) -> Bool {
   report.severity == :major and match report.subject {
-    :component(key) => voiding.depends(plan, at, :replaced(key))
-    :test(key) => voiding.depends(plan, at, :faulty(key))
+    :component(key) => voiding.depends(plan, at, :component(key))
+    :test(key) => voiding.depends(plan, at, :test(key))
     :neither => false
   }
 }
@@ -31,7 +31,7 @@ pub spec fn concerns(plan: Plan, report: Report, component: Key) -> Bool {
   match report.subject {
     :component(key) => key == component
     :test(key) => any at, test in plan.tests {
-      test.key == key and voiding.depends(plan, at, :replaced(component))
+      test.key == key and voiding.depends(plan, at, :component(component))
     }
     :neither => false
   }
@@ -43,19 +43,19 @@ pub proof fn reopened_cover_dependents(plan: Plan, component: Key) {
     if 0 <= at < plan.tests.size
         and concerns(plan, report, component)
         and covers(plan, report, at) {
-      voiding.depends(plan, at, :replaced(component))
+      voiding.depends(plan, at, :component(component))
     }
   }
 
   prove every at in 0..plan.tests.size {
     every other, test in plan.tests {
-      if voiding.depends(plan, at, :faulty(test.key))
-          and voiding.depends(plan, other, :replaced(component)) {
-        voiding.depends(plan, at, :replaced(component))
+      if voiding.depends(plan, at, :test(test.key))
+          and voiding.depends(plan, other, :component(component)) {
+        voiding.depends(plan, at, :component(component))
       }
     }
   } by {
-    voiding.dependence_chains(plan, at, other, :replaced(component))
+    voiding.dependence_chains(plan, at, other, :component(component))
   }
 }
 
@@ -70,7 +70,7 @@ pub fn reopen(plan: Plan, defects: [Defect], component: Key) -> List<Defect> {
       }
   }
 
-  tests = voiding.dependents(plan, :replaced(component))
+  tests = voiding.dependents(plan, :component(component))
   defects.map(defect => {
     is_undone = defect.state == :fixed and match defect.report.subject {
       :component(key) => key == component
@@ -86,8 +86,8 @@ pub fn reopen(plan: Plan, defects: [Defect], component: Key) -> List<Defect> {
 fn cause_of(report: Report) -> Cause? {
   if report.severity == :minor { return none }
   match report.subject {
-    :component(key) => :replaced(key)
-    :test(key) => :faulty(key)
+    :component(key) => :component(key)
+    :test(key) => :test(key)
     :neither => none
   }
 }

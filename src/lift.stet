@@ -165,8 +165,8 @@ pub fn Lift.step(edit self, caller: Str, action: Action, revision: Number? = non
     }
     :replacement(replacement) => {
       @serials[@plan.component_at(replacement.component)] = replacement.new_serial
-      proof voiding.dependence_spreads(@plan, :replaced(replacement.component))
-      @states = voiding.void(@plan, @states, :replaced(replacement.component))
+      proof voiding.dependence_spreads(@plan, :component(replacement.component))
+      @states = voiding.void(@plan, @states, :component(replacement.component))
       proof defects.reopened_cover_dependents(@plan, replacement.component)
       @defects = defects.reopen(@plan, @defects, replacement.component)
     }
@@ -204,8 +204,8 @@ pub fn Lift.step(edit self, caller: Str, action: Action, revision: Number? = non
 
 // A failed run and a rejected one do the same (R7, R9).
 fn Lift.fail_test(edit self, test: Key) {
-  proof voiding.dependence_spreads(@plan, :rejected(test))
-  @states = voiding.void(@plan, @states, :rejected(test))
+  proof voiding.dependence_spreads(@plan, :prerequisite(test))
+  @states = voiding.void(@plan, @states, :prerequisite(test))
   @states[@plan.test_at(test)] = :failed
 }
 

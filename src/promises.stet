@@ -133,16 +133,17 @@ pub spec fn Lift.state_after(self, action: Action, at: Int) -> TestState {
       :failed
     }
     :record(record)
-      if record.result == :failed and voiding.depends(@plan, at, :rejected(record.test)) => voided
+      if record.result == :failed and voiding.depends(@plan, at, :prerequisite(record.test)) =>
+        voided
     :witness(witness) if witness.test == key => if witness.verdict == :accept {
       :witnessed
     } else {
       :failed
     }
     :witness(witness)
-      if witness.verdict == :reject and voiding.depends(@plan, at, :rejected(witness.test)) =>
+      if witness.verdict == :reject and voiding.depends(@plan, at, :prerequisite(witness.test)) =>
         voided
-    :replacement(replacement) if voiding.depends(@plan, at, :replaced(replacement.component)) =>
+    :replacement(replacement) if voiding.depends(@plan, at, :component(replacement.component)) =>
       voided
     :defect(report) if defects.covers(@plan, report, at) => voided
     :review(review) if review.verdict == :reject and @is_covered_by(review.defect, at) => voided

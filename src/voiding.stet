@@ -3,20 +3,22 @@ part proofs/voiding
 
 import ./plan { Key, Plan, TestState, are_distinct }
 
-// A component was replaced, a test was rejected, or a defect was found in a test. A defect in a
-// component reaches the same tests as its replacement, and a failed run the same as a rejection.
-pub type Cause = replaced(Key) | rejected(Key) | faulty(Key)
+// Something that a test can depend on. Each case is named for what it is to the tests that it
+// touches, and not for an event, since several events void the same tests.
+pub type Cause =
+  | component(Key)     // A replacement voids its dependents, and so does a major defect in it.
+  | prerequisite(Key)  // A failed or rejected run voids the tests after this one, but not this one.
+  | test(Key)          // A major defect in a test voids that test too.
 
 // Positions of tests, each of which has the next as a prerequisite.
 pub spec data Chain { tests: List<Int> }
 
-// Whether the test uses the replaced component, has the rejected test as a prerequisite, or is the
-// faulty test.
+// Whether the test uses that component, has that prerequisite, or is that test.
 pub spec fn is_touched(plan: Plan, at: Int, cause: Cause) -> Bool {
   0 <= at < plan.tests.size and match cause {
-    :replaced(key) => any used in plan.tests[at].uses { plan.components[used] == key }
-    :rejected(key) => any earlier in plan.tests[at].after { plan.tests[earlier].key == key }
-    :faulty(key) => plan.tests[at].key == key
+    :component(key) => any used in plan.tests[at].uses { plan.components[used] == key }
+    :prerequisite(key) => any earlier in plan.tests[at].after { plan.tests[earlier].key == key }
+    :test(key) => plan.tests[at].key == key
   }
 }
 
@@ -50,9 +52,9 @@ pub fn dependents(plan: Plan, cause: Cause) -> List<Key> {
     invariant every i in 0..at { is_dependent[i] == depends(plan, i, cause) }
 
     touched = match cause {
-      :replaced(key) => test.uses.any(used => plan.components[used] == key)
-      :rejected(key) => test.after.any(earlier => plan.tests[earlier].key == key)
-      :faulty(key) => test.key == key
+      :component(key) => test.uses.any(used => plan.components[used] == key)
+      :prerequisite(key) => test.after.any(earlier => plan.tests[earlier].key == key)
+      :test(key) => test.key == key
     }
 
     proof depends_by_one_step(plan, at, cause)
@@ -68,11 +70,13 @@ pub fn causes(plan: Plan, at: Size) -> Set<Cause> {
   require at < plan.tests.size
   claim every cause: Cause { result.has(cause) == depends(plan, at, cause) }
 
+  // This goes back through the plan from the test. A prerequisite comes earlier, so by its turn,
+  // `found` has it if any chain from the test leads to it.
   var found = Set<Cause>()
   for i, test in reverse plan.tests {
     invariant accounts_for(plan, at, found, i)
 
-    if i == at or found.has(:rejected(test.key)) {
+    if i == at or found.has(:prerequisite(test.key)) {
       spec before = found
       add_touching(edit found, plan, i)
       proof visit_accounts(plan, at, before, found, i)
@@ -90,9 +94,9 @@ fn add_touching(edit found: Set<Cause>, plan: Plan, at: Size) {
   }
 
   test = plan.tests[at]
-  found.add(:faulty(test.key))
-  for used in test.uses { found.add(:replaced(plan.components[used])) }
-  for earlier in test.after { found.add(:rejected(plan.tests[earlier].key)) }
+  found.add(:test(test.key))
+  for used in test.uses { found.add(:component(plan.components[used])) }
+  for earlier in test.after { found.add(:prerequisite(plan.tests[earlier].key)) }
 }
 
 // Whether `after` is `before` with the cause's dependents voided, and nothing else changed.

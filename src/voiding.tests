@@ -15,17 +15,17 @@ fn diamond() -> Plan {
 }
 
 test "dependents are found through chains, once each and in plan order" {
-  expect dependents(diamond(), :replaced("brake")) == ["a", "b", "c", "d", "e"]
-  expect dependents(diamond(), :replaced("door")) == ["b", "d", "brake"]
-  expect dependents(diamond(), :rejected("a")) == ["c", "d", "e"]
-  expect dependents(diamond(), :rejected("brake")) == []
-  expect dependents(diamond(), :faulty("a")) == ["a", "c", "d", "e"]
-  expect dependents(diamond(), :faulty("brake")) == ["brake"]
+  expect dependents(diamond(), :component("brake")) == ["a", "b", "c", "d", "e"]
+  expect dependents(diamond(), :component("door")) == ["b", "d", "brake"]
+  expect dependents(diamond(), :prerequisite("a")) == ["c", "d", "e"]
+  expect dependents(diamond(), :prerequisite("brake")) == []
+  expect dependents(diamond(), :test("a")) == ["a", "c", "d", "e"]
+  expect dependents(diamond(), :test("brake")) == ["brake"]
 }
 
 test "a test's causes are those that have it as a dependent" {
   (plan, key) = (diamond(), each("a", "b", "c", "d", "e", "brake", "door"))
-  cause = each(Cause.replaced(key), :rejected(key), :faulty(key))
+  cause = each(Cause.component(key), :prerequisite(key), :test(key))
   for at, test in plan.tests {
     expect causes(plan, at).has(cause) == dependents(plan, cause).has(test.key)
   }
@@ -36,11 +36,11 @@ test "a chain runs through a pending or void test, which stays as it is" {
   expect void(
     diamond(),
     [:witnessed, :failed, middle, :passed, :pending, :witnessed],
-    :rejected("a"),
+    :prerequisite("a"),
   ) == [:witnessed, :failed, middle, :void, :pending, :witnessed]
   expect void(
     diamond(),
     [:witnessed, :failed, middle, :passed, :pending, :witnessed],
-    :replaced("brake"),
+    :component("brake"),
   ) == [:void, :void, middle, :void, :pending, :witnessed]
 }

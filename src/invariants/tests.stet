@@ -36,7 +36,7 @@ spec fn State.has_same_parts_since(self, id: Int, plan: Plan, at: Int, run: Int)
     if seq > run
         and @history.row((id, seq)) is some(entry)
         and entry.action is :replacement(replacement) {
-      not voiding.depends(plan, at, :replaced(replacement.component))
+      not voiding.depends(plan, at, :component(replacement.component))
     }
   }
 }
@@ -60,7 +60,7 @@ spec fn is_failure_for(plan: Plan, at: Int, action: Action) -> Bool {
   }
 
   0 <= at < plan.tests.size
-    and (plan.tests[at].key == key or voiding.depends(plan, at, :rejected(key)))
+    and (plan.tests[at].key == key or voiding.depends(plan, at, :prerequisite(key)))
 }
 
 // Whether an inspector has accepted that run, and isn't the one who recorded it.

@@ -41,15 +41,15 @@ pub proof fn dependence_spreads(plan: Plan, cause: Cause) {
 // A test that leads to another depends on whatever that one does.
 pub proof fn dependence_chains(plan: Plan, at: Int, other: Int, cause: Cause) {
   require 0 <= at < plan.tests.size and 0 <= other < plan.tests.size
-  claim if depends(plan, at, :faulty(plan.tests[other].key)) and depends(plan, other, cause) {
+  claim if depends(plan, at, :test(plan.tests[other].key)) and depends(plan, other, cause) {
     depends(plan, at, cause)
   }
 
   decreases at
 
-  depends_by_one_step(plan, at, :faulty(plan.tests[other].key))
+  depends_by_one_step(plan, at, :test(plan.tests[other].key))
   prove every earlier in plan.tests[at].after {
-    if depends(plan, earlier, :faulty(plan.tests[other].key)) and depends(plan, other, cause) {
+    if depends(plan, earlier, :test(plan.tests[other].key)) and depends(plan, other, cause) {
       depends(plan, earlier, cause)
     }
   } by {
@@ -66,7 +66,7 @@ proof fn lengthen(plan: Plan, chain: Chain, earlier: Int, at: Int, cause: Cause)
 
 // Whether `causes`, as it goes back through the plan, has found that `at` leads to this test.
 spec fn is_reached(plan: Plan, at: Int, found: Set<Cause>, test: Int) -> Bool {
-  0 <= test < plan.tests.size and (test == at or found.has(:rejected(plan.tests[test].key)))
+  0 <= test < plan.tests.size and (test == at or found.has(:prerequisite(plan.tests[test].key)))
 }
 
 // Whether the causes of `at` are those found, and those of the reached tests among the first
