@@ -37,6 +37,18 @@ pub spec fn concerns(plan: Plan, report: Report, component: Key) -> Bool {
   }
 }
 
+// A defect that covers a test covers those that come after it.
+pub proof fn covering_spreads(plan: Plan, report: Report) {
+  claim every at, test in plan.tests {
+    every earlier in test.after {
+      if covers(plan, report, earlier) { covers(plan, report, at) }
+    }
+  }
+
+  if report.subject is :component(key) { voiding.dependence_spreads(plan, :component(key)) }
+  if report.subject is :test(key) { voiding.dependence_spreads(plan, :test(key)) }
+}
+
 // A replacement has already voided each test that a defect which it reopens covers.
 pub proof fn reopened_cover_dependents(plan: Plan, component: Key) {
   claim every report: Report, at: Int {

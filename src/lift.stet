@@ -4,7 +4,8 @@ part promises
 import server/store
 import ./defects { Defect }
 import ./entries {
-  Action, Fix, Handover, Number, Record, Replacement, Review, Serial, Subject, Target, Witness,
+  Action, Fix, Handover, Number, Record, Replacement, Report, Review, Serial, Subject, Target,
+  Witness,
 }
 import ./plan { Key, Plan, TestState, are_distinct }
 import ./refusals { Refusal }
@@ -88,54 +89,24 @@ pub fn Lift.deletion_refusal(self, caller: Str) -> Refusal? {
 pub type Outcome = done(List<Key>) | refused(Refusal)
 
 // Takes an action, if the caller may and the rules allow it. Nothing else changes a lift.
-// `revision` is the one that the caller meant it for, if they said.
-pub fn Lift.step(edit self, caller: Str, action: Action, revision: Number? = none) -> Outcome {
-  // P4
+// `expected_revision` is the one that the caller meant it for, if they said (R23).
+pub fn Lift.step(
+  edit self,
+  caller: Str,
+  action: Action,
+  expected_revision: Number? = none,
+) -> Outcome {
+  // Exactly when it succeeds, all that a success does, and that a refusal changes nothing (P4).
   claim never panics
-  claim (result is :done(_)) == ((old self).allows(caller, action) and (old self).is_at(revision))
-  claim if result is :done(_) { @revision == old @revision + 1 } else { self == old self }
+  claim (result is :done(_))
+    == ((old self).allows(caller, action) and (old self).is_at(expected_revision))
+  claim if result is :done(voided) { @follows(old self, action, voided) } else { self == old self }
+
+  // The other claims are about harm, which must not happen whatever the rules above say.
+
+  // Witnessing. No test is witnessed ahead of its prerequisites (P4). Only an inspector, who isn't
+  // also an installer, makes a test witnessed, and only by naming its latest run.
   claim if (old self).is_witnessed_in_order() { @is_witnessed_in_order() }
-
-  // All that a success does, and what it reports as voided.
-  claim @plan == old @plan and (@team == old @team or action is :team(_))
-  claim if result is :done(voided) { @follows(old self, action, voided) }
-
-  // Only the owner changes the team (P10), and that undoes no work (P11).
-  claim if @team != old @team { caller == old @team.owner }
-  claim if action is :team(_) {
-    @states == old @states
-      and @records == old @records
-      and @serials == old @serials
-      and @defects == old @defects
-  }
-
-  // No lift is handed over with a test or a major defect outstanding, or changed afterward.
-  claim if old @status == :handed_over {
-    self == old self
-  } else if @status == :handed_over {
-    @is_all_witnessed() and @is_every_major_closed()
-  }
-
-  // Bad news about a test never leaves the lift ready for a handover, even if it's refused, unless
-  // it gave a stale revision (R23).
-  claim if (old self).is_bad_news(caller, action) and (old self).is_at(revision) {
-    every inspector: Text, handover: Handover { not @allows(inspector, :handover(handover)) }
-  }
-
-  // No run from before a major defect's latest fix goes on counting.
-  claim if (old self).is_retested() { @is_retested() }
-
-  // No new part goes into service untested: a test that uses it has to be run again.
-  claim every used, serial in @serials {
-    if serial != (old @serials)[used] {
-      not @is_all_witnessed() and every at, test in @plan.tests {
-        if test.uses.has(used) { @states[at] is :pending | :void }
-      }
-    }
-  }
-
-  // Only an inspector, who isn't also an installer, makes a test witnessed, and only by
-  // naming its latest run.
   claim every at, state in @states {
     if state == :witnessed and (old @states)[at] != :witnessed {
       @team.inspectors.has(caller)
@@ -145,51 +116,52 @@ pub fn Lift.step(edit self, caller: Str, action: Action, revision: Number? = non
     }
   }
 
-  if @refusal(caller, action, revision) is some(refusal) { return :refused(refusal) }
+  // Retesting. No run from before a major defect's latest fix goes on counting, and no new part
+  // goes into service untested: a test that uses it has to be run again.
+  claim if (old self).is_retested() { @is_retested() }
+  claim every used, serial in @serials {
+    if serial != (old @serials)[used] {
+      not @is_all_witnessed() and every at, test in @plan.tests {
+        if test.uses.has(used) { @states[at] is :pending | :void }
+      }
+    }
+  }
+
+  // The handover. No lift is handed over with a test or a major defect outstanding, or changed
+  // afterward. Bad news about a test never leaves the lift ready for one, even if it's refused,
+  // unless it gave a stale revision.
+  claim if old @status == :handed_over {
+    self == old self
+  } else if @status == :handed_over {
+    @is_all_witnessed() and @is_every_major_closed()
+  }
+
+  claim if (old self).is_bad_news(caller, action) and (old self).is_at(expected_revision) {
+    every inspector: Text, handover: Handover { not @allows(inspector, :handover(handover)) }
+  }
+
+  // The team. Only the owner changes it (P10), and that undoes no work (P11).
+  claim if @team != old @team { caller == old @team.owner }
+  claim if action is :team(_) {
+    @states == old @states
+      and @records == old @records
+      and @serials == old @serials
+      and @defects == old @defects
+  }
+
+  if @refusal(caller, action, expected_revision) is some(refusal) { return :refused(refusal) }
 
   proof seqs_ascend(self)
   before = copy @states
-  @revision += 1
+  @revision += 1  // From here on, this is the new entry's seq.
   match action {
-    :record(record) => {
-      at = @plan.test_at(record.test)
-      @records[at] = @revision
-      match record.result {
-        :passed => @states[at] = :passed
-        :failed => @fail_test(record.test)
-      }
-    }
-    :witness(witness) => match witness.verdict {
-      :accept => @states[@plan.test_at(witness.test)] = :witnessed
-      :reject => @fail_test(witness.test)
-    }
-    :replacement(replacement) => {
-      @serials[@plan.component_at(replacement.component)] = replacement.new_serial
-      proof voiding.dependence_spreads(@plan, :component(replacement.component))
-      @states = voiding.void(@plan, @states, :component(replacement.component))
-      proof defects.reopened_cover_dependents(@plan, replacement.component)
-      @defects = defects.reopen(@plan, @defects, replacement.component)
-    }
+    :record(record) => @record_run(record)
+    :witness(witness) => @witness_run(witness)
+    :replacement(replacement) => @replace_component(replacement)
     :handover(_) => @status = :handed_over
-    :defect(report) => {
-      @defects.push(Defect { seq: @revision, report, state: :open, fix: none })
-      @states = defects.void_covered(@plan, @states, report)
-    }
-    :fix(fix) => {
-      at = defects.position(@defects, fix.defect)
-      @defects[at].state = :fixed
-      @defects[at].fix = @revision
-    }
-    :review(review) => {
-      at = defects.position(@defects, review.defect)
-      match review.verdict {
-        :accept => @defects[at].state = :closed
-        :reject => {
-          @defects[at].state = :open
-          @states = defects.void_covered(@plan, @states, @defects[at].report)
-        }
-      }
-    }
+    :defect(report) => @raise_defect(report)
+    :fix(fix) => @fix_defect(fix)
+    :review(review) => @review_fix(review)
     :team(team) => @team = team
   }
 
@@ -202,6 +174,24 @@ pub fn Lift.step(edit self, caller: Str, action: Action, revision: Number? = non
   :done(@plan.keys_where(is_voided))
 }
 
+// R7
+fn Lift.record_run(edit self, record: Record) {
+  at = @plan.test_at(record.test)
+  @records[at] = @revision
+  match record.result {
+    :passed => @states[at] = :passed
+    :failed => @fail_test(record.test)
+  }
+}
+
+// R9
+fn Lift.witness_run(edit self, witness: Witness) {
+  match witness.verdict {
+    :accept => @states[@plan.test_at(witness.test)] = :witnessed
+    :reject => @fail_test(witness.test)
+  }
+}
+
 // A failed run and a rejected one do the same (R7, R9).
 fn Lift.fail_test(edit self, test: Key) {
   proof voiding.dependence_spreads(@plan, :prerequisite(test))
@@ -209,15 +199,53 @@ fn Lift.fail_test(edit self, test: Key) {
   @states[@plan.test_at(test)] = :failed
 }
 
+// R11, R15
+fn Lift.replace_component(edit self, replacement: Replacement) {
+  @serials[@plan.component_at(replacement.component)] = replacement.new_serial
+  proof voiding.dependence_spreads(@plan, :component(replacement.component))
+  @states = voiding.void(@plan, @states, :component(replacement.component))
+  proof defects.reopened_cover_dependents(@plan, replacement.component)
+  @defects = defects.reopen(@plan, @defects, replacement.component)
+}
+
+// R15
+fn Lift.raise_defect(edit self, report: Report) {
+  proved require every defect in @defects { defect.seq < @revision }
+
+  @defects.push(Defect { seq: @revision, report, state: :open, fix: none })
+  proof defects.covering_spreads(@plan, report)
+  @states = defects.void_covered(@plan, @states, report)
+}
+
+// R18
+fn Lift.fix_defect(edit self, fix: Fix) {
+  at = defects.position(@defects, fix.defect)
+  @defects[at].state = :fixed
+  @defects[at].fix = @revision
+}
+
+// R19
+fn Lift.review_fix(edit self, review: Review) {
+  at = defects.position(@defects, review.defect)
+  match review.verdict {
+    :accept => @defects[at].state = :closed
+    :reject => {
+      @defects[at].state = :open
+      proof defects.covering_spreads(@plan, @defects[at].report)
+      @states = defects.void_covered(@plan, @states, @defects[at].report)
+    }
+  }
+}
+
 // Why the action would be refused, in the order of SPEC.md's table of failures.
-fn Lift.refusal(self, caller: Str, action: Action, revision: Number? = none) -> Refusal? {
-  claim (result is none) == (@allows(caller, action) and @is_at(revision))
+fn Lift.refusal(self, caller: Str, action: Action, expected_revision: Number? = none) -> Refusal? {
+  claim (result is none) == (@allows(caller, action) and @is_at(expected_revision))
 
   proof seqs_ascend(self)
   if @access_refusal(caller, action.target()) is some(refusal) { return refusal }
   if action is :defect(report) and not @has_subject(report.subject) { return :bad_target }
   if @status == :handed_over { return :handed_over }
-  if revision is some(meant) and meant != @revision { return :stale }
+  if expected_revision is some(expected) and expected != @revision { return :stale }
 
   by_rule = match action {
     :record(record) => @record_refusal(record)

@@ -51,8 +51,8 @@ pub spec fn Lift.allows(self, caller: Str, action: Action) -> Bool {
 }
 
 // Whether a call gave the current revision, or none (R23).
-pub spec fn Lift.is_at(self, revision: Number?) -> Bool {
-  if revision is some(given) { given == @revision }
+pub spec fn Lift.is_at(self, expected_revision: Number?) -> Bool {
+  if expected_revision is some(expected) { expected == @revision }
 }
 
 // Whether this is the lift that a successful action makes of `was`, in every field, and `voided` is

@@ -184,14 +184,14 @@ pub fn State.append(
   at: Moment,
   note: Note,
   action: Action,
-  revision: Number? = none,
+  expected_revision: Number? = none,
   caps: Caps = Caps {},
 ) -> Appended {
   // It adds an entry whenever the rules allow the action, and otherwise changes nothing. A proof
   // can't count an index on disk, so it's only tested when a new owner is at the cap.
   claim succeeds == (old self).is_member(by, id)
   claim if (old self).are_workers_borne_out() {
-    if (old self).allows(id, by, action, revision) {
+    if (old self).allows(id, by, action, expected_revision) {
       succeeds
         and (result is :added(_, _)
           or (result is :refused(:limit) and (old self).changes_owner(id, action)))
@@ -216,7 +216,7 @@ pub fn State.append(
   var lift = @lift_for(by, id)
   spec was = lift
   owner = lift.team.owner
-  voided = match lift.step(by, action, revision) {
+  voided = match lift.step(by, action, expected_revision) {
     :done(keys) => keys
     :refused(refusal) => return :refused(refusal)
   }
@@ -254,10 +254,16 @@ fn State.save(edit self, id: Int, take lift: Lift, entry: Entry) {
 }
 
 // Whether the rules allow the action, leaving aside the cap on a new owner's lifts.
-pub spec fn State.allows(self, id: Int, by: Str, action: Action, revision: Number?) -> Bool {
+pub spec fn State.allows(
+  self,
+  id: Int,
+  by: Str,
+  action: Action,
+  expected_revision: Number?,
+) -> Bool {
   @lifts.row(id) is some(lift)
     and lift.allows(by, action)
-    and lift.is_at(revision)
+    and lift.is_at(expected_revision)
     and @is_impartial(id, by, action)
 }
 
