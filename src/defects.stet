@@ -45,7 +45,10 @@ pub proof fn covering_spreads(plan: Plan, report: Report) {
     }
   }
 
+  // Whichever it names, it covers the dependents of one cause.
   if report.subject is :component(key) { voiding.dependence_spreads(plan, :component(key)) }
+
+  // The prover finds this case by itself, but it holds for the same reason.
   if report.subject is :test(key) { voiding.dependence_spreads(plan, :test(key)) }
 }
 
